@@ -1,0 +1,14 @@
+# Notes
+
+## Open questions
+- **When in a step does resampling happen?** SPEC.md gives the order (reweight, then resample), but not where one step ends. Here a step ends after reweighting, and the resampling that it calls for opens the next step. So estimates come from the weighted guesses, without the noise that resampling adds.
+- **What becomes of a guess with zero weight until the next resampling?** It may leave no descendants, the size has to stay exact, and replacing it early would be resampling above the threshold. So it keeps its place, its last state and its path, and is never advanced or scored again.
+
+## Rules that must always hold
+1. I always have exactly as many guesses as I started with.
+2. A guess with zero weight leaves no descendants.
+3. My guesses are resampled when the effective size has fallen below my threshold, and at no other time.
+4. A reading that rules out every guess is reported, and leaves my filter as it was. So does any other step that fails.
+5. Resampling is fair: on average, a guess gets as many children as its weight is worth.
+6. A guess's path is its true line of ancestors. Pruning never changes it, and dead branches don't pile up.
+7. Weights, estimates and surprise follow Bayes' rule, however small the likelihoods are.

@@ -1,0 +1,3 @@
+// A particle filter for any type of state.
+
+pub module
