@@ -1,0 +1,92 @@
+// Decides how many children each guess gets when the population is resampled.
+//
+// Weights come in as whole numbers of tickets, and all the arithmetic is exact. With floats, a
+// running total can fall just short of 1, and the last child is then lost or goes to a guess that
+// has no weight.
+
+import random { Rng }
+
+pub type Scheme = systematic | stratified
+
+pub type Tickets = Int where it >= 0
+
+// Returns how many children each guess gets. There are as many children as guesses.
+pub fn child_counts(scheme: Scheme, tickets: [Tickets], edit rng: Rng) -> List<Int> {
+  claim result.size == tickets.size and result.sum() == tickets.size
+  claim every i, count in result { count >= 0 and (tickets[i] > 0 or count == 0) }
+
+  // A guess's fair share is `tickets.size * tickets[i] / tickets.sum()` children. Each scheme
+  // limits how far from that it can end up.
+  claim every i, count in result {
+    match scheme {
+      :systematic => excess(tickets, i, count).abs() < tickets.sum()
+      :stratified => excess(tickets, i, count).abs() < 2 * tickets.sum()
+    }
+  }
+
+  total = tickets.sum()
+  if total <= 0 { panic("some guess has tickets") }
+
+  match scheme {
+    :systematic => by_strata(tickets, total, List.filled(tickets.size, rng.below(total)))
+    :stratified => by_strata(tickets, total, List.filled_by(tickets.size, _ => rng.below(total)))
+  }
+}
+
+// Lays the guesses along a line, each as wide as its fair share, and cuts the line into one stratum
+// of width `total` for each child. Stratum k has a point at `offsets[k]`, and its child goes to the
+// guess that lies there.
+fn by_strata(tickets: [Tickets], total: Int, offsets: [Int]) -> List<Int> {
+  proved require total == tickets.sum() and total > 0 and offsets.size == tickets.size
+  proved require every offset in offsets { 0 <= offset < total }
+
+  claim result.size == tickets.size and result.sum() == tickets.size
+  claim every i, count in result { count >= 0 and (tickets[i] > 0 or count == 0) }
+  claim every i, count in result { excess(tickets, i, count).abs() < 2 * total }
+  claim if offsets.all(offset => offset == offsets[0]) {
+    every i, count in result { excess(tickets, i, count).abs() < total }
+  }
+
+  var counts = List<Int>(), edge: i128 = 0, given = 0
+  for i, held in tickets {
+    invariant counts.size == i and counts.sum() == given
+    invariant edge == tickets.size * tickets[..i].sum()
+    invariant are_points_before(edge, given, total, offsets)
+    invariant every j, count in counts { count >= 0 and (tickets[j] > 0 or count == 0) }
+    invariant every j, count in counts { excess(tickets, j, count).abs() < 2 * total }
+    invariant if offsets.all(offset => offset == offsets[0]) {
+      every j, count in counts { excess(tickets, j, count).abs() < total }
+    }
+
+    edge += i128(tickets.size) * held
+    reached = points_before(edge, total, offsets)
+    counts.push(reached - given)
+    given = reached
+  }
+
+  counts
+}
+
+fn points_before(edge: i128, total: Int, offsets: [Int]) -> Int {
+  proved require total > 0 and 0 <= edge <= offsets.size * total
+  proved require every offset in offsets { 0 <= offset < total }
+
+  claim are_points_before(edge, result, total, offsets)
+
+  stratum = Int(edge / total)
+  if stratum < offsets.size and offsets[stratum] < edge % total { stratum + 1 } else { stratum }
+}
+
+// How many children a guess has beyond its fair share, times the total of all the tickets.
+spec fn excess(tickets: [Tickets], guess: Int, count: Int) -> Int {
+  require 0 <= guess < tickets.size
+
+  count * tickets.sum() - tickets.size * tickets[guess]
+}
+
+// Whether exactly `count` of the strata's points lie before `edge`.
+spec fn are_points_before(edge: Int, count: Int, total: Int, offsets: [Int]) -> Bool {
+  0 <= count <= offsets.size
+    and (count == 0 or (count - 1) * total + offsets[count - 1] < edge)
+    and (count == offsets.size or edge <= count * total + offsets[count])
+}
