@@ -6,7 +6,7 @@
 
 import random { Rng }
 
-pub type Scheme = systematic | stratified
+pub type Scheme = systematic | stratified | residual
 
 pub type Tickets = Int where it >= 0
 
@@ -21,6 +21,7 @@ pub fn child_counts(scheme: Scheme, tickets: [Tickets], edit rng: Rng) -> List<I
     match scheme {
       :systematic => excess(tickets, i, count).abs() < tickets.sum()
       :stratified => excess(tickets, i, count).abs() < 2 * tickets.sum()
+      :residual => excess(tickets, i, count) > -tickets.sum()
     }
   }
 
@@ -30,6 +31,7 @@ pub fn child_counts(scheme: Scheme, tickets: [Tickets], edit rng: Rng) -> List<I
   match scheme {
     :systematic => by_strata(tickets, total, List.filled(tickets.size, rng.below(total)))
     :stratified => by_strata(tickets, total, List.filled_by(tickets.size, _ => rng.below(total)))
+    :residual => by_residuals(tickets, total, edit rng)
   }
 }
 
@@ -75,6 +77,47 @@ fn points_before(edge: i128, total: Int, offsets: [Int]) -> Int {
 
   stratum = Int(edge / total)
   if stratum < offsets.size and offsets[stratum] < edge % total { stratum + 1 } else { stratum }
+}
+
+// Gives each guess the whole part of its fair share. The children that are left are then drawn
+// independently, in proportion to the fractional parts.
+fn by_residuals(tickets: [Tickets], total: Int, edit rng: Rng) -> List<Int> {
+  proved require total == tickets.sum() and total > 0
+
+  claim result.size == tickets.size and result.sum() == tickets.size
+  claim every i, count in result { count >= 0 and (tickets[i] > 0 or count == 0) }
+  claim every i, count in result { excess(tickets, i, count) > -total }
+
+  // The fractional parts lie along a line, on which one child is `total` wide.
+  var counts = List<Int>(), edges = List<i128>(), edge: i128 = 0
+  for i, held in tickets {
+    invariant counts.size == i and edges.size == i
+    invariant edge == if i == 0 { 0 } else { edges[i - 1] }
+    invariant edge >= 0 and counts.sum() * total + edge == tickets.size * tickets[..i].sum()
+    invariant every j, count in counts { count >= 0 and excess(tickets, j, count) > -total }
+    invariant every j, count in counts {
+      tickets[j] > 0 or (count == 0 and edges[j] == if j == 0 { 0 } else { edges[j - 1] })
+    }
+
+    share = i128(tickets.size) * held
+    counts.push(Int(share / total))
+    edge += share % total
+    edges.push(edge)
+  }
+
+  left = tickets.size - counts.sum()
+  prove edge == left * total
+  for drawn in 0..left {
+    invariant counts.size == tickets.size and counts.sum() == tickets.size - left + drawn
+    invariant every i, count in counts { count >= 0 and (tickets[i] > 0 or count == 0) }
+    invariant every i, count in counts { excess(tickets, i, count) > -total }
+
+    // The line can be too long for a single draw to cover.
+    point = i128(rng.below(left)) * total + rng.below(total)
+    counts[edges.partition_point(end => end <= point)] += 1
+  }
+
+  counts
 }
 
 // How many children a guess has beyond its fair share, times the total of all the tickets.

@@ -57,3 +57,16 @@ test "equal weights give each guess one child, even with the most tickets that f
   tickets = List<Tickets>.filled(1000, Int.max_value() / 1000)
   expect child_counts(each(Scheme.all), tickets, edit rng).all(count => count == 1)
 }
+
+test "residual resampling draws only among the fractional shares, and independently" {
+  // The fair shares are whole but for four halves, so a half can get both of the children that are
+  // left.
+  var rng = random.new(4), seen = Set<Int>()
+  for _ in 0..200 {
+    counts = child_counts(:residual, [4, 2, 0, 1, 1, 1, 1, 6], edit rng)
+    expect counts[..3] == [2, 1, 0] and counts[7] == 3
+    seen.add(counts[3])
+  }
+
+  expect seen == Set.of([0, 1, 2])
+}
