@@ -1,0 +1,124 @@
+// A population's weights, and Bayes' rule for updating them.
+
+import math
+import ./resampling { Tickets }
+
+// Why a reading wasn't accepted. `bad_score` names a guess whose score was NaN or +infinity.
+pub type Rejection = ruled_out | bad_score(Size)
+
+pub Rejection is Shown {
+  fn text(self) -> Text {
+    match self {
+      :ruled_out => "the reading rules out every guess"
+      :bad_score(guess) => "the score of guess {guess} is NaN or +infinity"
+    }
+  }
+}
+
+// The score of a guess that couldn't have produced the reading: the logarithm of 0.
+pub const impossible: F64 = -F64.infinity()
+
+// About this many tickets are shared out, which leaves room in an Int for rounding errors.
+const ticket_pool: F64 = F64(1 << 62)
+
+pub type Weights {
+  // These add up to 1. A share is 0 only if a reading has ruled its guess out.
+  pub readonly shares: List<F64>,
+  pub readonly effective_size: F64,
+
+  // Each weight's logarithm, where the heaviest weight is 1. Unlike the shares, these remember how
+  // far behind a very unlikely guess is, so that it can catch up.
+  logs: List<F64>,
+
+  // The sum of the weights on that scale.
+  mass: F64,
+}
+  claim @logs.size == @shares.size
+
+// The surprise is -ln of the reading's likelihood, averaged by the weights from before it.
+pub data Update { weights: Weights, surprise: F64 }
+
+pub fn Weights.equal(size: Size) -> Weights {
+  require size >= 1
+
+  claim result.shares.size == size and result.effective_size == F64(size)
+
+  Weights {
+    shares: List.filled(size, 1.0 / F64(size)),
+    effective_size: F64(size),
+    logs: List.filled(size, 0.0),
+    mass: F64(size),
+  }
+}
+
+pub fn Weights.is_alive(self, guess: Size) -> Bool {
+  require guess < @shares.size
+
+  @shares[guess] != 0.0
+}
+
+// Multiplies each weight by the likelihood of a reading. The scores are those likelihoods'
+// logarithms.
+pub fn Weights.updated(self, scores: [F64]) -> Update fails Rejection {
+  require scores.size == @shares.size
+
+  claim if scores.any(is_bad) {
+    fails :bad_score(_)
+  } else if any i, score in scores { @is_alive(i) and score != impossible } {
+    succeeds
+  } else {
+    fails :ruled_out
+  }
+
+  claim if succeeds {
+    result.weights.shares.size == @shares.size and every i, score in scores {
+      result.weights.is_alive(i) == (@is_alive(i) and score != impossible)
+    }
+  }
+
+  if scores.find_where(is_bad) is some(guess) { fail :bad_score(guess) }
+  possible = List.filled_by(scores.size, i => if @is_alive(i) { scores[i] } else { impossible })
+  if possible.all(score => score == impossible) { fail :ruled_out }
+
+  // The best score is taken off first, since adding a huge one would round the old weights away.
+  best = largest(possible)
+  var logs = List.filled_by(scores.size, i => log_product(@logs[i], possible[i], best))
+  heaviest = largest(logs)
+  for edit log in logs { log -= heaviest }
+
+  relative = logs.map(log => log.exp())
+  mass = math.sum(relative)
+
+  // A share that's too small for an F64 is rounded up, so that 0 always means "ruled out".
+  shares = List.filled_by(scores.size, i => {
+    if possible[i] == impossible { 0.0 } else { max(relative[i] / mass, F64.smallest_normal()) }
+  })
+
+  // In this order, equal weights give exactly their number.
+  effective_size = mass * (mass / math.dot(relative, relative))
+
+  Update {
+    weights: Weights { shares, effective_size, logs, mass },
+    surprise: (@mass / mass).ln() - best - heaviest,
+  }
+}
+
+// Returns the shares as whole numbers, for resampling.
+pub fn Weights.tickets(self) -> List<Tickets> {
+  claim result.size == @shares.size
+  claim every i, held in result { @is_alive(i) or held == 0 }
+
+  @shares.map(share => {
+    if share == 0.0 { return 0 }
+    (share * ticket_pool).to_int(0) else panic("a share is from 0 to 1")
+  })
+}
+
+fn is_bad(score: F64) -> Bool { score.is_nan() or score == F64.infinity() }
+
+// Returns `log + score - best`. It stops at the lowest F64, so that overflow rules no guess out.
+fn log_product(log: F64, score: F64, best: F64) -> F64 {
+  if score == impossible { impossible } else { max(log + (score - best), F64.min_value()) }
+}
+
+fn largest(numbers: [F64]) -> F64 { numbers.max() else panic("there's at least one guess") }
