@@ -1,0 +1,163 @@
+// The guesses' states, and the states that they came from. An ancestor is stored once, however many
+// guesses descend from it.
+
+part proofs/family_tree
+
+type Node<State: Owned> { state: State, parent: Size? }
+
+// A guess's next state. `parent` is the guess that it was made from.
+pub data Child<State: Owned> { parent: Size, state: State }
+
+pub type FamilyTree<State: Owned> {
+  nodes: List<Node<State>>,
+
+  // The node that holds each guess's latest state.
+  tips: List<Size>,
+
+  // How many ancestors of each guess are remembered.
+  pub readonly depth: Size,
+}
+  claim parents_come_first(@nodes)
+  claim every tip in @tips { tip < @nodes.size }
+
+pub fn FamilyTree.new(take states: List<State>, depth: Size) -> FamilyTree<State> {
+  claim result.size() == (old states).size and result.depth == depth
+  claim every guess, state in old states { identical(result.line(guess), [state]) }
+
+  tips = List<Size>.filled_by(states.size, guess => guess)
+  var nodes = List<Node<State>>()
+  for guess, state in take states {
+    invariant nodes.size == guess
+    invariant every i, node in nodes {
+      node.parent is none and identical(node.state, (old states)[i])
+    }
+
+    nodes.push(Node { state, parent: none })
+  }
+
+  FamilyTree { nodes, tips, depth }
+}
+
+// The number of guesses.
+pub fn FamilyTree.size(self) -> Size { @tips.size }
+
+pub fn FamilyTree.state(self, guess: Size) -> read State {
+  require guess < @size()
+
+  claim identical(some(result), @line(guess).last())
+
+  @nodes[@tips[guess]].state
+}
+
+// Returns a guess's remembered ancestors, oldest first, and then its latest state.
+pub fn FamilyTree.path<State: Owned + Copy>(self, guess: Size) -> List<State> {
+  require guess < @size()
+
+  claim identical(result, @line(guess))
+
+  var at = @tips[guess], newest_first = List<State>()
+  loop {
+    invariant at < @nodes.size and newest_first.size <= @depth
+    invariant identical(
+      lineage(@nodes, at, @depth - newest_first.size) + newest_first.reversed(),
+      @line(guess),
+    )
+    decreases at
+
+    newest_first.push(@nodes[at].state)
+    if newest_first.size > @depth { break }
+    at = @nodes[at].parent else break
+  }
+
+  newest_first.reversed()
+}
+
+// Replaces each guess with the child at its position. Where that's none, the guess stays as it is.
+pub fn FamilyTree.grow(edit self, take children: List<Child<State>?>) {
+  require children.size == @size()
+  proved require every child in children {
+    if child is some(born) { born.parent < @size() }
+  }
+
+  claim @size() == (old self).size() and @depth == old @depth
+  claim every guess, child in old children {
+    if child is some(born) {
+      identical(@line(guess), extended((old self).line(born.parent), born.state, @depth))
+    } else {
+      identical(@line(guess), (old self).line(guess))
+    }
+  }
+
+  var tips = List<Size>()
+  for guess, child in take children {
+    invariant tips.size == guess and parents_come_first(@nodes)
+    invariant @nodes.size >= old @nodes.size and identical(@nodes[..old @nodes.size], old @nodes)
+    invariant every i, tip in tips {
+      tip < @nodes.size
+        and if (old children)[i] is some(born) {
+          @nodes[tip].parent == some(@tips[born.parent])
+            and identical(@nodes[tip].state, born.state)
+        } else {
+          tip == @tips[i]
+        }
+    }
+
+    match take child {
+      none => tips.push(@tips[guess])
+      some(Child { parent, state }) => {
+        tips.push(@nodes.size)
+        @nodes.push(Node { state, parent: @tips[parent] })
+      }
+    }
+  }
+
+  @tips = tips
+
+  prove every tip in old @tips {
+    identical(lineage(@nodes, tip, @depth), lineage(old @nodes, tip, @depth))
+  } by {
+    later_nodes_are_ignored(old @nodes, @nodes, tip, @depth)
+  }
+
+  prove every guess, tip in @tips {
+    if @nodes[tip].parent is some(parent) {
+      identical(@line(guess), extended(lineage(@nodes, parent, @depth), @nodes[tip].state, @depth))
+    }
+  } by {
+    child_extends_parent(@nodes, tip, @depth)
+  }
+}
+
+// What `path` returns.
+pub spec fn FamilyTree.line(self, guess: Int) -> [State] {
+  require 0 <= guess < @tips.size
+
+  lineage(@nodes, @tips[guess], @depth)
+}
+
+// A child's path: its parent's, cut to the last `depth` states, and then its own state.
+pub spec fn extended<State: Exact>(path: [State], state: State, depth: Int) -> [State] {
+  require depth >= 0
+
+  path[max(0, path.size - depth)..] + [state]
+}
+
+// A node's state, after those of up to `depth` of its ancestors.
+spec fn lineage<State: Owned>(nodes: [Node<State>], at: Int, depth: Int) -> [State] {
+  require 0 <= at < nodes.size and depth >= 0
+  decreases depth
+
+  claim 1 <= result.size <= depth + 1
+
+  if depth > 0 and nodes[at].parent is some(parent) and parent < at {
+    lineage(nodes, parent, depth - 1) + [nodes[at].state]
+  } else {
+    [nodes[at].state]
+  }
+}
+
+spec fn parents_come_first<State: Owned>(nodes: [Node<State>]) -> Bool {
+  every at, node in nodes {
+    if node.parent is some(parent) { parent < at }
+  }
+}

@@ -1,0 +1,37 @@
+fn child(parent: Size, state: Text) -> Child<Text>? { Child { parent, state } }
+
+fn two_generations(depth: Size) -> FamilyTree<Text> {
+  var tree = FamilyTree<Text>.new(["a", "b", "c"], depth)
+  tree.grow([child(0, "a1"), child(0, "a2"), child(2, "c1")])
+  tree.grow([child(1, "a2x"), child(1, "a2y"), none])
+  tree
+}
+
+test "a path runs from the first ancestor to the latest state" {
+  tree = two_generations(9)
+  expect tree.path(0) == ["a", "a2", "a2x"] and tree.path(1) == ["a", "a2", "a2y"]
+  expect tree.path(2) == ["c", "c1"] and tree.state(2) == "c1"
+}
+
+test "a path has no more ancestors than the depth" {
+  expect two_generations(1).path(0) == ["a2", "a2x"]
+  expect two_generations(0).path(0) == ["a2x"]
+}
+
+type Guess = Int where 0 <= it < 3
+type Depth = Int where 0 <= it <= 40
+
+test "it agrees with a whole copy of each guess's path" (depth: Depth, steps: List<[Guess?; 3]>) {
+  var tree = FamilyTree<Int>.new([0, 1, 2], depth)
+  var paths: List<List<Int>> = [[0], [1], [2]]
+  for step, parents in steps {
+    children =
+      List.filled_by(3, i => parents[i].map(parent => Child { parent, state: 3 * step + 3 + i }))
+    paths = List.filled_by(3, i => {
+      if children[i] is some(born) { paths[born.parent] + [born.state] } else { paths[i] }
+    })
+
+    tree.grow(children)
+    for guess, path in paths { expect tree.path(guess) == path.last_items(depth + 1) }
+  }
+}
