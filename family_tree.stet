@@ -1,5 +1,5 @@
 // The guesses' states, and the states that they came from. An ancestor is stored once, however many
-// guesses descend from it.
+// guesses descend from it, and nodes that are on no guess's path are pruned.
 
 part proofs/family_tree
 
@@ -16,6 +16,9 @@ pub type FamilyTree<State: Owned> {
 
   // How many ancestors of each guess are remembered.
   pub readonly depth: Size,
+
+  // How many nodes were left by the last pruning.
+  pruned_size: Size,
 }
   claim parents_come_first(@nodes)
   claim every tip in @tips { tip < @nodes.size }
@@ -35,11 +38,13 @@ pub fn FamilyTree.new(take states: List<State>, depth: Size) -> FamilyTree<State
     nodes.push(Node { state, parent: none })
   }
 
-  FamilyTree { nodes, tips, depth }
+  FamilyTree { pruned_size: nodes.size, nodes, tips, depth }
 }
 
 // The number of guesses.
 pub fn FamilyTree.size(self) -> Size { @tips.size }
+
+pub fn FamilyTree.stored_states(self) -> Size { @nodes.size }
 
 pub fn FamilyTree.state(self, guess: Size) -> read State {
   require guess < @size()
@@ -126,6 +131,86 @@ pub fn FamilyTree.grow(edit self, take children: List<Child<State>?>) {
   } by {
     child_extends_parent(@nodes, tip, @depth)
   }
+}
+
+// Prunes the tree if it has doubled since it was last pruned. Pruning visits every node, so this
+// spreads its cost to a constant for each one that's added.
+pub fn FamilyTree.prune_if_due(edit self) {
+  claim @size() == (old self).size() and @depth == old @depth
+  claim every guess in 0..@size() { identical(@line(guess), (old self).line(guess)) }
+
+  if @nodes.size >= 2 * @pruned_size { @prune() }
+}
+
+// Removes every node that's on no guess's path.
+fn FamilyTree.prune(edit self) {
+  claim @size() == (old self).size() and @depth == old @depth
+  claim every guess in 0..@size() { identical(@line(guess), (old self).line(guess)) }
+
+  needs = @needs()
+  places = compact(edit @nodes, needs)
+  @tips = @tips.map(tip => places[tip])
+  @pruned_size = @nodes.size
+
+  prove every tip in old @tips {
+    identical(lineage(@nodes, places[tip], @depth), lineage(old @nodes, tip, @depth))
+  } by {
+    compacting_keeps_lineage(old @nodes, @nodes, needs, places, tip, @depth)
+  }
+}
+
+// For each node, returns how many states some path needs from there back, counting the node's own.
+// That's 0 if it's on no path.
+fn FamilyTree.needs(self) -> List<Int> {
+  claim result.size == @nodes.size and are_passed_up(@nodes, result, 0)
+  claim every tip in @tips { result[tip] > @depth }
+
+  var needs = List.filled(@nodes.size, 0)
+  for guess, tip in @tips {
+    invariant needs.size == @nodes.size and every done in @tips[..guess] { needs[done] > @depth }
+
+    needs[tip] = @depth + 1
+  }
+
+  for at, node in reverse @nodes {
+    invariant needs.size == @nodes.size and are_passed_up(@nodes, needs, at)
+    invariant every tip in @tips { needs[tip] > @depth }
+
+    if needs[at] > 1 and node.parent is some(parent) {
+      needs[parent] = max(needs[parent], needs[at] - 1)
+    }
+  }
+
+  needs
+}
+
+// Moves the nodes that are needed to the front, in order, and drops the rest. Returns the new place
+// of each one that's kept.
+fn compact<State: Owned>(edit nodes: List<Node<State>>, needs: [Int]) -> List<Size> {
+  proved require needs.size == nodes.size and parents_come_first(nodes)
+
+  claim result.size == needs.size and parents_come_first(nodes)
+  claim are_moved(old nodes, nodes, needs, result)
+
+  var places = List<Size>(), kept = 0
+  for at, need in needs {
+    invariant places.size == at and 0 <= kept <= at and nodes.size == needs.size
+    invariant every i in at..nodes.size { identical(nodes[i], (old nodes)[i]) }
+    invariant parents_come_first(nodes[..kept])
+    invariant are_moved(old nodes, nodes[..kept], needs, places)
+
+    places.push(kept)
+    if need <= 0 { continue }
+    if nodes[at].parent is some(parent) {
+      nodes[at].parent = if needs[parent] > 0 { places[parent] } else { none }
+    }
+
+    nodes.swap(kept, at)
+    kept += 1
+  }
+
+  nodes.truncate(kept)
+  places
 }
 
 // What `path` returns.

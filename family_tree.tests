@@ -18,12 +18,24 @@ test "a path has no more ancestors than the depth" {
   expect two_generations(0).path(0) == ["a2x"]
 }
 
+test "pruning drops a branch that has died out" {
+  var tree = two_generations(9)
+  tree.prune()
+  expect tree.nodes.map(node => node.state) == ["a", "c", "a2", "c1", "a2x", "a2y"]
+}
+
+test "pruning drops the ancestors that are beyond the depth" {
+  var tree = two_generations(1)
+  tree.prune()
+  expect tree.nodes.map(node => node.state) == ["c", "a2", "c1", "a2x", "a2y"]
+}
+
 type Guess = Int where 0 <= it < 3
 type Depth = Int where 0 <= it <= 40
 
 test "it agrees with a whole copy of each guess's path" (depth: Depth, steps: List<[Guess?; 3]>) {
   var tree = FamilyTree<Int>.new([0, 1, 2], depth)
-  var paths: List<List<Int>> = [[0], [1], [2]]
+  var paths: List<List<Int>> = [[0], [1], [2]], most_needed = 3
   for step, parents in steps {
     children =
       List.filled_by(3, i => parents[i].map(parent => Child { parent, state: 3 * step + 3 + i }))
@@ -32,6 +44,16 @@ test "it agrees with a whole copy of each guess's path" (depth: Depth, steps: Li
     })
 
     tree.grow(children)
+    tree.prune_if_due()
     for guess, path in paths { expect tree.path(guess) == path.last_items(depth + 1) }
+
+    // No two states are equal, so this counts the nodes that are on a path.
+    needed = Set.of(paths.flat_map(path => copy path.last_items(depth + 1))).size
+    most_needed = max(most_needed, needed)
+    expect tree.stored_states() < 2 * most_needed
+
+    var pruned = copy tree
+    pruned.prune()
+    expect pruned.stored_states() == needed
   }
 }
