@@ -1,3 +1,223 @@
-// A particle filter for any type of state.
+// A particle filter for any type of state. It tracks something hidden with a fixed number of
+// weighted guesses. Each step advances the guesses and reweights them by a reading, after first
+// resampling them if a few have come to dominate.
 
 pub module
+
+import random { Rng }
+import ./family_tree { Child, FamilyTree }
+import ./resampling
+import ./weights { Weights }
+
+// How children are shared out when the guesses are resampled. All three schemes are fair on
+// average.
+// - `systematic` gives each guess its fair share, rounded up or down, from one random number.
+// - `stratified` draws a number for each child, and stays within two children of the fair share.
+// - `residual` gives each guess the whole part of its share, and draws the rest independently.
+pub type Scheme = resampling.Scheme
+
+// Why a step's reading wasn't accepted.
+// - `ruled_out`: every guess that was scored was `impossible`.
+// - `bad_score`: a score was NaN or +infinity.
+pub type Rejection = weights.Rejection
+
+// The score of a state that couldn't have produced the reading. It's -infinity, or `0.0.ln()`.
+pub const impossible: F64 = weights.impossible
+
+pub type Fraction = F64 where 0.0 <= it <= 1.0
+
+// How far back paths go. With `whole`, memory grows by about one state for each step.
+pub type History = whole | last_steps(Size)
+
+pub data Options {
+  scheme: Scheme = :systematic,
+
+  // Resampling happens when the effective size is below this fraction of the size. 0 means never.
+  threshold: Fraction = 0.5,
+
+  history: History = :whole,
+}
+
+// What happened in a step.
+pub data Report {
+  // How surprising the reading was: -ln of the likelihood that the filter gave it beforehand.
+  surprise: F64,
+
+  // Whether the step began by resampling.
+  resampled: Bool,
+
+  // For each guess, the guess before the step that it was advanced from. It's none for a guess that
+  // was already ruled out, and so stayed as it was.
+  parents: List<Size?>,
+}
+
+pub data NoGuesses {}
+
+pub NoGuesses is Shown {
+  fn text(self) -> Text { "a filter needs at least one starting guess" }
+}
+
+// Guesses are numbered from 0 to `size() - 1`. Resampling gives the numbers to other guesses.
+pub type Filter<State: Owned> {
+  tree: FamilyTree<State>,
+  weights: Weights,
+  pub readonly options: Options,
+}
+  claim @tree.size() >= 1 and @weights.shares.size == @tree.size()
+  claim every pub method { @size() == (old self).size() }
+
+// Returns a filter whose guesses have equal weights.
+pub fn Filter.new(take guesses: List<State>, options: Options = Options {}) -> Filter<State>
+    fails NoGuesses {
+  claim fails == (old guesses).is_empty()
+  claim if succeeds {
+    result.size() == (old guesses).size and identical(result.options, options)
+  }
+
+  claim if succeeds {
+    every guess, state in old guesses { identical(result.line(guess), [state]) }
+  }
+
+  if guesses.is_empty() { fail NoGuesses {} }
+  depth = match options.history {
+    :whole => Size.largest()
+    :last_steps(steps) => steps
+  }
+
+  Filter { weights: Weights.equal(guesses.size), tree: FamilyTree.new(guesses, depth), options }
+}
+
+// The number of guesses, including those that are ruled out. It never changes.
+pub fn Filter.size(self) -> Size { @tree.size() }
+
+pub fn Filter.state(self, guess: Size) -> read State {
+  require guess < @size()
+
+  @tree.state(guess)
+}
+
+// The guesses' weights, which add up to 1. A weight is 0 only if a reading has ruled its guess out.
+pub fn Filter.weights(self) -> [F64] { @weights.shares }
+
+// How many equally weighted guesses these are worth, from 1 to `size()`. It's 1 over the sum of the
+// squares of the weights.
+pub fn Filter.effective_size(self) -> F64 { @weights.effective_size }
+
+// Whether the next step will begin by resampling.
+pub fn Filter.needs_resampling(self) -> Bool {
+  // Multiplying the threshold instead would round some ties the wrong way, as in 0.28 * 25.
+  @effective_size() / F64(@size()) < @options.threshold
+}
+
+// Returns the states that led to a guess, oldest first and ending with its own, as far back as
+// `options.history` allows. A ruled-out guess's path ends at the state that was ruled out.
+pub fn Filter.path<State: Owned + Copy>(self, guess: Size) -> List<State> {
+  require guess < @size()
+
+  claim identical(result, @line(guess))
+
+  @tree.path(guess)
+}
+
+// How many states the family tree holds, as a measure of its memory.
+pub fn Filter.stored_states(self) -> Size { @tree.stored_states() }
+
+// Takes in one reading. `advance` returns a state's successor, usually with some noise from the Rng
+// that it's passed. `score` returns the natural logarithm of the reading's likelihood, given such a
+// successor. Neither is called for a guess that's ruled out.
+//
+// If the step fails, the filter is unchanged, though `rng` has moved on.
+pub fn Filter.step<State: Owned, E>(
+  edit self,
+  edit rng: Rng,
+  advance: fn(State, edit Rng) -> State fails E,
+  score: fn(State) -> F64 fails E,
+) -> Report fails Rejection | E {
+  spec before = old self
+
+  claim if fails { identical(self, before) }
+  claim identical(@options, before.options)
+  claim if succeeds {
+    result.resampled == (before.effective_size() / F64(before.size()) < before.options.threshold)
+  }
+
+  claim if succeeds {
+    result.parents.size == @size() and every guess, origin in result.parents {
+      if origin is some(parent) {
+        parent < @size()
+          and before.weights()[parent] != 0.0
+          and (result.resampled or parent == guess)
+          and identical(@line(guess), before.line_of_child(parent, @state(guess)))
+      } else {
+        not result.resampled
+          and before.weights()[guess] == 0.0
+          and @weights()[guess] == 0.0
+          and identical(@line(guess), before.line(guess))
+      }
+    }
+  }
+
+  resampled = @needs_resampling()
+  parents = if resampled { @resampled_parents(edit rng) } else { @surviving_parents() }
+  var children = List<Child<State>?>(), scores = List<F64>()
+  for guess, origin in parents {
+    invariant children.size == guess and scores.size == guess
+    invariant every i, child in children { child?.parent == parents[i] }
+
+    if origin is some(parent) {
+      state = advance(@tree.state(parent), edit rng)
+      scores.push(score(state))
+      children.push(Child { parent, state })
+    } else {
+      scores.push(impossible)
+      children.push(none)
+    }
+  }
+
+  update = if resampled { Weights.equal(@size()).updated(scores) } else { @weights.updated(scores) }
+
+  // Nothing has changed so far, and nothing fails from here on.
+  @weights = take update.weights
+  @tree.grow(children)
+  @tree.prune_if_due()
+  Report { surprise: update.surprise, resampled, parents }
+}
+
+fn Filter.resampled_parents(self, edit rng: Rng) -> List<Size?> {
+  claim result.size == @size()
+  claim every origin in result {
+    origin is some(parent) and parent < @size() and @weights.is_alive(parent)
+  }
+
+  counts = resampling.child_counts(@options.scheme, @weights.tickets(), edit rng)
+  var parents = List<Size?>()
+  for guess, count in counts {
+    invariant parents.size == counts[..guess].sum()
+    invariant every origin in parents {
+      origin is some(parent) and parent < @size() and @weights.is_alive(parent)
+    }
+
+    parents.grow_by(count, guess)
+  }
+
+  parents
+}
+
+// Without resampling, each guess that isn't ruled out has one child.
+fn Filter.surviving_parents(self) -> List<Size?> {
+  List<Size?>.filled_by(@size(), guess => if @weights.is_alive(guess) { guess } else { none })
+}
+
+// What `path` returns, for claims.
+pub spec fn Filter.line(self, guess: Int) -> [State] {
+  require 0 <= guess < @size()
+
+  @tree.line(guess)
+}
+
+// The parent's path, cut to the length of the history, and then the child's state.
+pub spec fn Filter.line_of_child(self, parent: Int, child: State) -> [State] {
+  require 0 <= parent < @size()
+
+  family_tree.extended(@line(parent), child, @tree.depth)
+}

@@ -3,14 +3,13 @@
 import math
 import ./resampling { Tickets }
 
-// Why a reading wasn't accepted. `bad_score` names a guess whose score was NaN or +infinity.
-pub type Rejection = ruled_out | bad_score(Size)
+pub type Rejection = ruled_out | bad_score
 
 pub Rejection is Shown {
   fn text(self) -> Text {
     match self {
       :ruled_out => "the reading rules out every guess"
-      :bad_score(guess) => "the score of guess {guess} is NaN or +infinity"
+      :bad_score => "a score is NaN or +infinity"
     }
   }
 }
@@ -63,7 +62,7 @@ pub fn Weights.updated(self, scores: [F64]) -> Update fails Rejection {
   require scores.size == @shares.size
 
   claim if scores.any(is_bad) {
-    fails :bad_score(_)
+    fails :bad_score
   } else if any i, score in scores { @is_alive(i) and score != impossible } {
     succeeds
   } else {
@@ -76,7 +75,7 @@ pub fn Weights.updated(self, scores: [F64]) -> Update fails Rejection {
     }
   }
 
-  if scores.find_where(is_bad) is some(guess) { fail :bad_score(guess) }
+  if scores.any(is_bad) { fail :bad_score }
   possible = List.filled_by(scores.size, i => if @is_alive(i) { scores[i] } else { impossible })
   if possible.all(score => score == impossible) { fail :ruled_out }
 

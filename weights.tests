@@ -76,8 +76,8 @@ test "a guess that was ruled out can't come back, or save a reading" {
   expect weights.updated([0.0, impossible]) fails :ruled_out
 }
 
-test "a bad score is named" {
-  expect Weights.equal(3).updated([0.0, each(F64.nan(), F64.infinity()), 0.0]) fails :bad_score(1)
+test "a bad score is rejected" {
+  expect Weights.equal(3).updated([0.0, each(F64.nan(), F64.infinity()), 0.0]) fails :bad_score
 }
 
 test "equal weights have an effective size of exactly their number" {
