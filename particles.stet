@@ -4,6 +4,9 @@
 
 pub module
 
+part estimates
+
+import math
 import random { Rng }
 import ./family_tree { Child, FamilyTree }
 import ./resampling

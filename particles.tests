@@ -111,3 +111,47 @@ test "a state can be of a type that can't be copied" {
 
   expect filter.state(0).number == 4 and filter.state(1).number == 4
 }
+
+test "estimates, worked by hand" {
+  var filter = numbered(4)
+  _ = weigh(edit filter, [0.2, 0.0, 0.5, 0.3])
+
+  // The guess that's ruled out mustn't be measured.
+  values = [30.0, F64.nan(), 10.0, 20.0]
+  expect filter.mean(state => values[state]).is_near(17.0, 1e-12)
+  expect filter.variance(state => values[state]).is_near(61.0, 1e-12)
+  expect filter.probability(state => state >= 2).is_near(0.8, 1e-12)
+  expect filter.heaviest() == 2
+
+  (fraction, expected) = each((0.0, 10.0), (0.49, 10.0), (0.51, 20.0), (0.81, 30.0), (1.0, 30.0))
+  expect filter.quantile(fraction, state => values[state]) == expected
+}
+
+test "a certainty has a probability of exactly 1" {
+  filter = numbered(each(1..60))
+  expect filter.probability(_ => true) == 1.0 and filter.probability(_ => false) == 0.0
+  expect filter.heaviest() == 0
+}
+
+test "a small spread around a large value keeps its variance" {
+  expect numbered(3).variance(state => 1e12 + F64(state)).is_near(2.0 / 3.0, 1e-6)
+}
+
+test "with equal weights, a quantile is an exact rank" {
+  percent = each(1..=100)
+  expect numbered(100).quantile(F64(percent) / 100.0, state => F64(state + 1)) == F64(percent)
+}
+
+test "the extreme quantiles reach the lightest guesses" {
+  var filter = numbered(3)
+  _ = weigh(edit filter, [1e-200, 1.0, 1e-200])
+  expect filter.quantile(0.0, state => F64(state)) == 0.0
+  expect filter.quantile(1.0, state => F64(state)) == 2.0
+}
+
+test "a live guess's NaN or infinity shows in the estimate" {
+  filter = numbered(3)
+  expect filter.mean(state => 0.0 / F64(state)).is_nan()
+  expect filter.quantile(0.5, state => 0.0 / F64(state)).is_nan()
+  expect filter.mean(state => 1.0 / F64(state)) == F64.infinity()
+}

@@ -1,0 +1,66 @@
+// What the filter believes about the hidden state. Ruled-out guesses are never passed to a caller's
+// function, so their states can't spoil an estimate, even if they hold NaN.
+
+part of particles
+
+// Returns the weighted mean of some measure of the state. If there are several explanations, it can
+// fall between them, where no guess is. `probability` tells them apart.
+pub fn Filter.mean(self, measure: fn(State) -> F64) -> F64 {
+  var sum = math.ExactSum.new(), total = math.ExactSum.new()
+  for guess, weight in @weights() {
+    if weight == 0.0 { continue }
+    sum.add_product(weight, measure(@state(guess)))
+    total.add(weight)
+  }
+
+  // The total is 1 but for rounding, which could otherwise push a probability over 1.
+  sum.value() / total.value()
+}
+
+// Returns the weighted variance of a measure. It calls `measure` twice for each guess.
+pub fn Filter.variance(self, measure: fn(State) -> F64) -> F64 {
+  mean = @mean(measure)
+  @mean(state => (measure(state) - mean).powi(2))
+}
+
+// Returns the total weight of the guesses that pass a test.
+pub fn Filter.probability(self, holds: fn(State) -> Bool) -> F64 {
+  @mean(state => if holds(state) { 1.0 } else { 0.0 })
+}
+
+// Returns the lowest value of a measure that has at least `fraction` of the weight at or below it.
+// So 0.5 gives the median, and 0.05 and 0.95 a 90% interval. It's NaN if any value is.
+pub fn Filter.quantile(self, fraction: Fraction, measure: fn(State) -> F64) -> F64 {
+  // On this scale equal weights are each 1, so their sums are exact, and a tie stays a tie.
+  unit = @weights()[@heaviest()]
+  var samples = List<Sample>()
+  for guess, weight in @weights() {
+    if weight == 0.0 { continue }
+    value = measure(@state(guess))
+    if value.is_nan() { return value }
+    samples.push(Sample { value, weight: weight / unit })
+  }
+
+  samples.sort_by(sample => sample.value)
+
+  // The highest value may be too light to change a sum, so a fraction of 1 doesn't search for it.
+  if fraction < 1.0 {
+    total = math.sum_of(samples, sample => sample.weight)
+    var below = 0.0
+    for sample in samples {
+      below += sample.weight
+      if below / total >= fraction { return sample.value }
+    }
+  }
+
+  samples[samples.size - 1].value
+}
+
+type Sample { value: F64, weight: F64 }
+
+// Returns the number of the guess with the most weight, or the first of them if there's a tie.
+pub fn Filter.heaviest(self) -> Size {
+  claim result < @size()
+
+  @weights().find_max_by(weight => weight) else panic("there's at least one guess")
+}
