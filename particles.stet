@@ -27,6 +27,12 @@ pub type Rejection = weights.Rejection
 // The score of a state that couldn't have produced the reading. It's -infinity, or `0.0.ln()`.
 pub const impossible: F64 = weights.impossible
 
+// Returns the score of a reading that's off by `error`, if errors are normally distributed with
+// this standard deviation. It's NaN, and so a `bad_score`, unless `deviation` is positive.
+pub fn normal_score(error: F64, deviation: F64) -> F64 {
+  -0.5 * ((error / deviation).powi(2) + math.tau.ln()) - deviation.ln()
+}
+
 pub type Fraction = F64 where 0.0 <= it <= 1.0
 
 // How far back paths go. With `whole`, memory grows by about one state for each step.
@@ -65,6 +71,10 @@ pub type Filter<State: Owned> {
   tree: FamilyTree<State>,
   weights: Weights,
   pub readonly options: Options,
+
+  // The sum of every step's surprise, which is -ln of the likelihood of all the readings so far. Of
+  // two models of the same readings, the one with the lower total explains them better.
+  pub readonly total_surprise: F64 = 0.0,
 }
   claim @tree.size() >= 1 and @weights.shares.size == @tree.size()
   claim every pub method { @size() == (old self).size() }
@@ -183,7 +193,19 @@ pub fn Filter.step<State: Owned, E>(
   @weights = take update.weights
   @tree.grow(children)
   @tree.prune_if_due()
+  @total_surprise += update.surprise
   Report { surprise: update.surprise, resampled, parents }
+}
+
+// Makes a step that has no reading, such as one whose reading was lost or rejected.
+pub fn Filter.predict<State: Owned, E>(
+  edit self,
+  edit rng: Rng,
+  advance: fn(State, edit Rng) -> State fails E,
+) -> Report fails E {
+  claim if fails { identical(self, old self) }
+
+  @step(edit rng, advance, _ => 0.0) catch Rejection(_) { panic("a score of 0 suits every guess") }
 }
 
 fn Filter.resampled_parents(self, edit rng: Rng) -> List<Size?> {

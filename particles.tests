@@ -155,3 +155,34 @@ test "a live guess's NaN or infinity shows in the estimate" {
   expect filter.quantile(0.5, state => 0.0 / F64(state)).is_nan()
   expect filter.mean(state => 1.0 / F64(state)) == F64.infinity()
 }
+
+test "a step with no reading advances the guesses, and keeps their weights" {
+  var filter = numbered(3), rng = random.new(1)
+  first = weigh(edit filter, [0.5, 0.0, 0.25])
+  weights = copy filter.weights()
+  expect filter.predict(edit rng, (state, _) => state + 10).surprise == 0.0
+  expect states(filter) == [10, 1, 12] and filter.weights() == weights
+  expect filter.total_surprise == first.surprise
+}
+
+test "the caller's failure passes through a step with no reading, even if it's a Rejection" {
+  var filter = numbered(3), rng = random.new(1)
+  expect filter.predict(edit rng, (state, _) => if state == 2 {
+    fail Rejection.ruled_out
+  } else {
+    9
+  }) fails :ruled_out
+}
+
+test "the total surprise is that of all the readings together" {
+  var filter = numbered(2)
+  _ = weigh(edit filter, [0.1, 0.3])
+  _ = weigh(edit filter, [0.8, 0.4])
+  expect filter.total_surprise.is_near(10.0.ln(), 1e-12)
+}
+
+test "a normal score is the logarithm of the normal density" {
+  expect normal_score(0.0, 1.0).exp().is_near(0.3989422804014327, 1e-12)
+  expect normal_score(-4.0, 2.0).exp().is_near(0.02699548325659403, 1e-12)
+  expect normal_score(each(0.0, 1.0), each(0.0, -1.0, F64.nan())).is_nan()
+}
