@@ -1,0 +1,87 @@
+// Checks the rules in NOTES.md from outside, as a user would see them.
+
+import math
+import particles { Filter, History, Options, Scheme, normal_score }
+import random
+
+// A state that records its own history, as the position that each of its ancestors had.
+type Trail = List<Int>
+
+type Population = Int where 1 <= it <= 6
+type Quarters = Int where 0 <= it <= 4
+type Seed = u16
+
+// Each reading gives the likelihood of the first guess that's advanced, of the second, and so on.
+test "any run keeps the rules" (
+  size: Population,
+  scheme: Scheme,
+  threshold: Quarters,
+  history: History,
+  seed: Seed,
+  readings: List<[Quarters; 6]>,
+) {
+  options = Options { scheme, threshold: F64(threshold) / 4.0, history }
+  var filter = Filter<Trail>.new(List.filled_by(size, i => [i]), options), rng = random.new(seed)
+  for reading in readings {
+    before = copy filter
+    effective_size = 1.0 / math.dot(before.weights(), before.weights())
+    is_due = effective_size < options.threshold * F64(size)
+    is_tie = effective_size.is_near(options.threshold * F64(size), 1e-9)
+    var born = 0
+    report = filter.step(
+      edit rng,
+      (trail, _) => {
+        born += 1
+        trail + [born - 1]
+      },
+      trail => likelihood(trail, reading).ln(),
+    ) catch e {
+      expect e == :ruled_out and reading[..born].sum() == 0 and filter == before
+      continue
+    }
+
+    expect filter.size() == size and filter.weights().size == size
+    expect report.resampled == is_due or is_tie
+
+    var joint = List.filled(size, 0.0)
+    for guess, origin in report.parents {
+      trail = filter.state(guess)
+      if origin is some(parent) {
+        expect before.weights()[parent] > 0.0 and trail[..trail.size - 1] == before.state(parent)
+        prior = if report.resampled { 1.0 / F64(size) } else { before.weights()[parent] }
+        joint[guess] = prior * likelihood(trail, reading)
+      } else {
+        expect before.weights()[guess] == 0.0 and trail == before.state(guess)
+      }
+
+      expect filter.path(guess) == expected_path(trail, history)
+    }
+
+    evidence = math.sum(joint)
+    expect report.surprise.is_near(-evidence.ln(), 1e-9)
+    for guess, weight in filter.weights() { expect weight.is_near(joint[guess] / evidence, 1e-9) }
+  }
+}
+
+fn likelihood(trail: Trail, reading: [Quarters]) -> F64 {
+  F64(reading[trail[trail.size - 1]]) / 4.0
+}
+
+fn expected_path(trail: Trail, history: History) -> List<Trail> {
+  whole = List.filled_by(trail.size, i => copy trail[..i + 1])
+  match history {
+    :whole => whole
+    :last_steps(steps) => copy whole.last_items(min(steps, whole.size) + 1)
+  }
+}
+
+test "a long run keeps few of the 200,000 states that it makes" {
+  (history, limit) =
+    each((History.whole, 8000), (History.last_steps(5), 1200), (History.last_steps(0), 100))
+
+  var filter = Filter.new(List.filled(100, 0.0), Options { history }), rng = random.new(3)
+  for _ in 0..2000 {
+    _ = filter.step(edit rng, (x, edit noise) => x + noise.normal(), x => normal_score(x, 1.0))
+    expect filter.stored_states() <= limit
+  }
+}
