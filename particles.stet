@@ -170,12 +170,24 @@ pub fn Filter.step<State: Owned, E>(
     }
   }
 
+  // A reading takes the weight from just those guesses that it calls impossible.
+  claim if succeeds {
+    every guess, origin in result.parents {
+      if origin is not none {
+        (@weights()[guess] == 0.0) == (score(@state(guess)) == impossible)
+      }
+    }
+  }
+
   resampled = @needs_resampling()
   parents = if resampled { @resampled_parents(edit rng) } else { @surviving_parents() }
   var children = List<Child<State>?>(), scores = List<F64>()
   for guess, origin in parents {
     invariant children.size == guess and scores.size == guess
     invariant every i, child in children { child?.parent == parents[i] }
+    invariant every i, child in children {
+      identical(scores[i], if child is some(born) { score(born.state) } else { impossible })
+    }
 
     if origin is some(parent) {
       state = advance(@tree.state(parent), edit rng)

@@ -33,6 +33,7 @@ pub type Weights {
   mass: F64,
 }
   claim @logs.size == @shares.size
+  claim @shares.any(share => share != 0.0)
 
 // The surprise is -ln of the reading's likelihood, averaged by the weights from before it.
 pub data Update { weights: Weights, surprise: F64 }
@@ -41,6 +42,7 @@ pub fn Weights.equal(size: Size) -> Weights {
   require size >= 1
 
   claim result.shares.size == size and result.effective_size == F64(size)
+  claim every share in result.shares { share != 0.0 }
 
   Weights {
     shares: List.filled(size, 1.0 / F64(size)),

@@ -1,0 +1,33 @@
+// Laws about which readings a step accepts. This file is only here for its proofs, and the
+// package's users can't import it.
+
+import random { Rng }
+import ./particles { Filter, Report, impossible }
+
+// Makes a step with any moves at all, in which each state has the score that the list gives it.
+pub fn step_with_scores(edit filter: Filter<u8>, edit rng: Rng, scores: [F64; 256]) -> Report {
+  // A reading that rules out every state is reported, and changes nothing.
+  claim if scores.all(score => score == impossible) {
+    fails :ruled_out and identical(filter, old filter)
+  }
+
+  // A reading that rules out none is accepted.
+  claim if scores.all(score => score.is_finite()) { succeeds }
+
+  // An accepted reading leaves some guess with weight, and takes it from just those that it rules
+  // out.
+  claim if succeeds { filter.weights().any(weight => weight != 0.0) }
+  claim if succeeds {
+    every guess, parent in result.parents {
+      if parent is not none {
+        (filter.weights()[guess] == 0.0) == (scores[filter.state(guess)] == impossible)
+      }
+    }
+  }
+
+  filter.step(
+    edit rng,
+    (state, edit noise) => state +% u8(noise.below(256)),
+    state => scores[state],
+  )
+}
