@@ -12,3 +12,12 @@
 5. Resampling is fair: on average, a guess gets as many children as its weight is worth.
 6. A guess's path is its true line of ancestors. Pruning never changes it, and dead branches don't pile up.
 7. Weights, estimates and surprise follow Bayes' rule, however small the likelihoods are.
+
+## Other rules
+- A weight that's too small for an F64 is shown as the smallest normal one (about 2e-308), so 0 always means "ruled out". Its true size is remembered, and the guess can catch up until resampling drops it.
+- A reading is judged against the guesses that the step advanced. If the step resampled, a light guess that was dropped can't save it.
+- A failed step leaves the filter unchanged, but the caller's generator has moved on, so a second try draws other numbers.
+- A bad score fails the step even if other guesses' scores are good.
+- `predict` resamples if that's due, like any step.
+- Dead branches are pruned in batches, whenever the tree has doubled, so an occasional step takes longer.
+- Estimates never pass a ruled-out guess to the caller's function. A live guess's NaN makes the estimate NaN.
