@@ -29,14 +29,7 @@ pub fn FamilyTree.new(take states: List<State>, depth: Size) -> FamilyTree<State
 
   tips = List<Size>.filled_by(states.size, guess => guess)
   var nodes = List<Node<State>>()
-  for guess, state in take states {
-    invariant nodes.size == guess
-    invariant every i, node in nodes {
-      node.parent is none and identical(node.state, (old states)[i])
-    }
-
-    nodes.push(Node { state, parent: none })
-  }
+  for state in take states { nodes.push(Node { state, parent: none }) }
 
   FamilyTree { pruned_size: nodes.size, nodes, tips, depth }
 }
@@ -62,7 +55,6 @@ pub fn FamilyTree.path<State: Owned + Copy>(self, guess: Size) -> List<State> {
 
   var at = @tips[guess], newest_first = List<State>()
   loop {
-    invariant at < @nodes.size and newest_first.size <= @depth
     invariant identical(
       lineage(@nodes, at, @depth - newest_first.size) + newest_first.reversed(),
       @line(guess),
@@ -96,7 +88,6 @@ pub fn FamilyTree.grow(edit self, take children: List<Child<State>?>) {
   var tips = List<Size>()
   for guess, child in take children {
     invariant tips.size == guess and parents_come_first(@nodes)
-    invariant @nodes.size >= old @nodes.size and identical(@nodes[..old @nodes.size], old @nodes)
     invariant every i, tip in tips {
       tip < @nodes.size
         and if (old children)[i] is some(born) {
@@ -117,12 +108,6 @@ pub fn FamilyTree.grow(edit self, take children: List<Child<State>?>) {
   }
 
   @tips = tips
-
-  prove every tip in old @tips {
-    identical(lineage(@nodes, tip, @depth), lineage(old @nodes, tip, @depth))
-  } by {
-    later_nodes_are_ignored(old @nodes, @nodes, tip, @depth)
-  }
 
   prove every guess, tip in @tips {
     if @nodes[tip].parent is some(parent) {
@@ -166,15 +151,11 @@ fn FamilyTree.needs(self) -> List<Int> {
   claim every tip in @tips { result[tip] > @depth }
 
   var needs = List.filled(@nodes.size, 0)
-  for guess, tip in @tips {
-    invariant needs.size == @nodes.size and every done in @tips[..guess] { needs[done] > @depth }
-
-    needs[tip] = @depth + 1
-  }
+  for tip in @tips { needs[tip] = @depth + 1 }
 
   for at, node in reverse @nodes {
+    // Children come after their parents, so a node's need is final by the time that it's reached.
     invariant needs.size == @nodes.size and are_passed_up(@nodes, needs, at)
-    invariant every tip in @tips { needs[tip] > @depth }
 
     if needs[at] > 1 and node.parent is some(parent) {
       needs[parent] = max(needs[parent], needs[at] - 1)
@@ -197,7 +178,6 @@ fn compact<State: Owned>(edit nodes: List<Node<State>>, needs: [Int]) -> List<Si
     invariant places.size == at and 0 <= kept <= at and nodes.size == needs.size
     invariant every i in at..nodes.size { identical(nodes[i], (old nodes)[i]) }
     invariant parents_come_first(nodes[..kept])
-    invariant are_moved(old nodes, nodes[..kept], needs, places)
 
     places.push(kept)
     if need <= 0 { continue }

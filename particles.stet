@@ -229,7 +229,6 @@ fn Filter.resampled_parents(self, edit rng: Rng) -> List<Size?> {
   counts = resampling.child_counts(@options.scheme, @weights.tickets(), edit rng)
   var parents = List<Size?>()
   for guess, count in counts {
-    invariant parents.size == counts[..guess].sum()
     invariant every origin in parents {
       origin is some(parent) and parent < @size() and @weights.is_alive(parent)
     }

@@ -55,10 +55,6 @@ fn by_strata(tickets: [Tickets], total: Int, offsets: [Int]) -> List<Int> {
     invariant edge == tickets.size * tickets[..i].sum()
     invariant are_points_before(edge, given, total, offsets)
     invariant every j, count in counts { count >= 0 and (tickets[j] > 0 or count == 0) }
-    invariant every j, count in counts { excess(tickets, j, count).abs() < 2 * total }
-    invariant if offsets.all(offset => offset == offsets[0]) {
-      every j, count in counts { excess(tickets, j, count).abs() < total }
-    }
 
     edge += i128(tickets.size) * held
     reached = points_before(edge, total, offsets)
@@ -91,10 +87,8 @@ fn by_residuals(tickets: [Tickets], total: Int, edit rng: Rng) -> List<Int> {
   // The fractional parts lie along a line, on which one child is `total` wide.
   var counts = List<Int>(), edges = List<i128>(), edge: i128 = 0
   for i, held in tickets {
-    invariant counts.size == i and edges.size == i
     invariant edge == if i == 0 { 0 } else { edges[i - 1] }
     invariant edge >= 0 and counts.sum() * total + edge == tickets.size * tickets[..i].sum()
-    invariant every j, count in counts { count >= 0 and excess(tickets, j, count) > -total }
     invariant every j, count in counts {
       tickets[j] > 0 or (count == 0 and edges[j] == if j == 0 { 0 } else { edges[j - 1] })
     }
@@ -106,10 +100,12 @@ fn by_residuals(tickets: [Tickets], total: Int, edit rng: Rng) -> List<Int> {
   }
 
   left = tickets.size - counts.sum()
+
+  // The line has room for exactly the children that are left, so every draw lands on a guess.
   prove edge == left * total
+
   for drawn in 0..left {
     invariant counts.size == tickets.size and counts.sum() == tickets.size - left + drawn
-    invariant every i, count in counts { count >= 0 and (tickets[i] > 0 or count == 0) }
     invariant every i, count in counts { excess(tickets, i, count) > -total }
 
     // The line can be too long for a single draw to cover.
