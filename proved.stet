@@ -31,3 +31,17 @@ pub fn step_with_scores(edit filter: Filter<u8>, edit rng: Rng, scores: [F64; 25
     state => scores[state],
   )
 }
+
+pub data Stuck {}
+
+// A generic claim is only proved for the closures that it's given, so this gives some that can
+// fail.
+pub fn step_and_predict_with_failures(edit filter: Filter<Int>, edit rng: Rng) {
+  _ = filter.step(edit rng, move_or_fail, state => if state == 0 { fail Stuck {} } else { 0.0 })
+  _ = filter.predict(edit rng, move_or_fail)
+}
+
+fn move_or_fail(state: Int, edit rng: Rng) -> Int {
+  if rng.chance(0.5) { fail Stuck {} }
+  state / 2
+}
