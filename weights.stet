@@ -81,12 +81,10 @@ pub fn Weights.updated(self, scores: [F64]) -> Update fails Rejection {
   possible = List.filled_by(scores.size, i => if @is_alive(i) { scores[i] } else { impossible })
   if possible.all(score => score == impossible) { fail :ruled_out }
 
-  // The best score is taken off first, since adding a huge one would round the old weights away.
-  best = largest(possible)
-  var logs = List.filled_by(scores.size, i => log_product(@logs[i], possible[i], best))
-  heaviest = largest(logs)
-  for edit log in logs { log -= heaviest }
+  var heaviest = product(impossible, impossible)
+  for i, score in possible { heaviest = max(heaviest, product(@logs[i], score)) }
 
+  logs = List.filled_by(scores.size, i => log_ratio(product(@logs[i], possible[i]), heaviest))
   relative = logs.map(log => log.exp())
   mass = math.sum(relative)
 
@@ -100,7 +98,7 @@ pub fn Weights.updated(self, scores: [F64]) -> Update fails Rejection {
 
   Update {
     weights: Weights { shares, effective_size, logs, mass },
-    surprise: (@mass / mass).ln() - best - heaviest,
+    surprise: (@mass / mass).ln() - 2.0 * heaviest.half_log,
   }
 }
 
@@ -117,9 +115,26 @@ pub fn Weights.tickets(self) -> List<Tickets> {
 
 fn is_bad(score: F64) -> Bool { score.is_nan() or score == F64.infinity() }
 
-// Returns `log + score - best`. It stops at the lowest F64, so that overflow rules no guess out.
-fn log_product(log: F64, score: F64, best: F64) -> F64 {
-  if score == impossible { impossible } else { max(log + (score - best), F64.min_value()) }
+// A weight times a likelihood. Its logarithm is halved so that it can't overflow, and is kept with
+// its rounding error. Otherwise a huge score would round an old weight away, or a tiny weight a
+// score.
+type Product { half_log: F64, error: F64 }
+
+// The error only breaks a tie, so it has to be the second field.
+Product is Ordered
+
+// This is Knuth's two-sum, in which `half_log + error` is exact.
+fn product(log: F64, score: F64) -> Product {
+  if score == impossible { return Product { half_log: impossible, error: 0.0 } }
+  (a, b) = (0.5 * log, 0.5 * score)
+  half_log = a + b
+  from_b = half_log - a
+  Product { half_log, error: (a - (half_log - from_b)) + (b - from_b) }
 }
 
-fn largest(numbers: [F64]) -> F64 { numbers.max() else panic("there's at least one guess") }
+// Returns the logarithm of `part / whole`. It stops at the lowest F64, so that overflow rules no
+// guess out.
+fn log_ratio(part: Product, whole: Product) -> F64 {
+  if part.half_log == impossible { return impossible }
+  max(2.0 * ((part.half_log - whole.half_log) + (part.error - whole.error)), F64.min_value())
+}

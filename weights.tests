@@ -58,6 +58,42 @@ test "a score that all the guesses share changes no weight, however large it is"
   expect are_near(update.weights.shares, [0.25, 0.75]) and update.surprise == -score
 }
 
+test "a hopeless guess's good score doesn't round the other weights away" {
+  update = after([[0.0, 3.0.ln(), -1e30], [-1e20, -1e20, 0.0]])
+  expect are_near(update.weights.shares, [0.25, 0.75, 0.0])
+  expect after([[0.0, -1e30], [-2.0, 1e20]]).surprise == 2.0
+}
+
+test "when only guesses that were far behind are left, the reading still tells them apart" {
+  update = after([[0.0, -1e30, -1e30], [impossible, 0.0, 3.0.ln()]])
+  expect are_near(update.weights.shares, [0.0, 0.25, 0.75])
+}
+
+const penalties = [0.0, -1.5, -1e20, -1e30, F64.min_value()]
+const rewards = [1e20, 1e30, F64.max_value()]
+
+test "two readings of any magnitudes agree with Bayes' rule on exact sums" {
+  first = [each(penalties), 0.0, each(penalties)]
+  weights = Weights.equal(3).updated(first).weights
+  scores = penalties[..] + rewards[..]
+  for a in scores {
+    for b in scores {
+      for c in scores {
+        second = [a, b, c]
+        expected = List.filled_by(3, i => {
+          odds = List.filled_by(
+            3,
+            j => math.exact_sum([first[j], second[j], -first[i], -second[i]]).exp(),
+          )
+          1.0 / math.sum(odds)
+        })
+
+        expect are_near(weights.updated(second).weights.shares, expected)
+      }
+    }
+  }
+}
+
 test "a guess that's too unlikely for an F64 is still alive, and can catch up" {
   behind = after([[0.0, -5000.0]]).weights
   expect behind.is_alive(1) and behind.tickets()[1] == 0
