@@ -93,8 +93,8 @@ pub fn Weights.updated(self, scores: [F64]) -> Update fails Rejection {
     if possible[i] == impossible { 0.0 } else { max(relative[i] / mass, F64.smallest_normal()) }
   })
 
-  // In this order, equal weights give exactly their number.
-  effective_size = mass * (mass / math.dot(relative, relative))
+  // In this order, equal weights give exactly their number. Nearly equal ones can round to more.
+  effective_size = min(mass * (mass / math.dot(relative, relative)), F64(scores.size))
 
   Update {
     weights: Weights { shares, effective_size, logs, mass },

@@ -47,7 +47,7 @@ test "any scores are either rejected or leave usable weights" (readings: List<[F
 
     weights = update.weights
     expect are_near([math.sum(weights.shares)], [1.0]) and weights.shares.all(share => share >= 0.0)
-    expect 1.0 <= weights.effective_size < 3.000001 and not update.surprise.is_nan()
+    expect 1.0 <= weights.effective_size <= 3.0 and not update.surprise.is_nan()
     expect weights.tickets().sum() > 0
   }
 }
@@ -119,4 +119,10 @@ test "a bad score is rejected" {
 test "equal weights have an effective size of exactly their number" {
   size = each(1, 3, 49, 1001)
   expect after([List.filled(size, -0.7)]).weights.effective_size == F64(size)
+}
+
+test "nearly equal weights aren't worth more than their number" {
+  for i in 0..1000 {
+    expect after([[0.0, F64(i) * 1e-12, 0.0]]).weights.effective_size <= 3.0
+  }
 }
