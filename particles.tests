@@ -18,6 +18,11 @@ test "a filter needs a guess, and one is enough" {
   expect not weigh(edit filter, [0.1]).resampled and filter.weights() == [1.0]
 }
 
+test "the defaults are the ones in the README" {
+  documented = Options { scheme: :systematic, threshold: 0.5, history: :whole }
+  expect Options {} == documented and Filter<Int>.new([0]).options == documented
+}
+
 test "once a few guesses dominate, the next step resamples them" {
   var filter = numbered(6, Options { scheme: each(Scheme.all) })
   first = weigh(edit filter, [0.0, 0.3, 0.0, 0.0, 0.3, 0.0])
