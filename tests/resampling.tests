@@ -69,3 +69,74 @@ test "each scheme gives its own outcomes, as often as it should" {
     expect (F64(seen.get(counts) else 0) / 10_000.0).is_near(chance, 0.025)
   }
 }
+
+// The first and last guesses depend on the extremes of the random numbers.
+test "on average, a guess gets as many children as its weight is worth, even a light one" {
+  filter = weighted([0.001, 0.07, 0.0, 0.41, 0.001, 0.147, 0.37, 0.001], each(Scheme.all))
+  var rng = random.new(2), totals = [0; 8]
+  for _ in 0..20_000 {
+    for guess, count in children(filter, :step, edit rng) { totals[guess] += count }
+  }
+
+  for guess, weight in filter.weights() {
+    // This bounds the variance. Chance only decides a guess's fractional part, or with stratified
+    // resampling, the strata at its two ends.
+    fair_share = 8.0 * weight
+    variance = if filter.options.scheme == :stratified {
+      min(fair_share, 0.5)
+    } else {
+      fair_share - fair_share.floor()
+    }
+
+    expect F64(totals[guess]).is_near(20_000.0 * fair_share, 5.0 * (20_000.0 * variance).sqrt())
+  }
+}
+
+// Whether the scheme allows this many children. The fair share comes from floats, so it's given
+// room for rounding.
+fn is_allowed(scheme: Scheme, count: Int, fair_share: F64) -> Bool {
+  excess = F64(count) - fair_share
+  match scheme {
+    :systematic => excess.abs() < 1.000001
+    :stratified => excess.abs() < 2.000001
+    :residual => excess > -1.000001
+  }
+}
+
+// A bias grows with the population, but the schemes' bounds don't, so one step is enough to show
+// it.
+test "in a large population, every guess's children are within its scheme's bounds" {
+  (scheme, size) = (each(Scheme.all), 50_000)
+  var rng = random.new(3)
+  var likelihoods = List.filled_by(size, _ => rng.float().powi(8))
+  likelihoods[0] = 9000.0
+  likelihoods[size / 2] = 3000.0
+  likelihoods[size - 1] = 500.0
+
+  filter = weighted(likelihoods, scheme)
+  for guess, count in children(filter, each(Call.all), edit rng) {
+    expect is_allowed(scheme, count, F64(size) * filter.weights()[guess])
+  }
+}
+
+test "resampling, each move and the caller all get their own numbers from the caller's generator" {
+  var filter = weighted([1.0, 1.0, 3.0, 3.0], each(Scheme.all)), rng = random.new(4)
+  var source = copy rng
+  numbers = List.filled_by(100, _ => source.next())
+
+  // Each state becomes the position of the number that its move was given.
+  _ = match each(Call.all) {
+    :step => filter.step(edit rng, (_, edit noise) => next_position(edit noise, numbers), _ => 0.0)
+    :predict => filter.predict(edit rng, (_, edit noise) => next_position(edit noise, numbers))
+  }
+
+  // Resampling takes the first numbers, and the caller carries on after the last move.
+  moves = List.filled_by(4, guess => filter.state(guess))
+  expect moves.all(position => position > 0) and Set.of(moves).size == 4
+  callers = next_position(edit rng, numbers)
+  expect moves.all(position => position < callers)
+}
+
+fn next_position(edit rng: Rng, numbers: [u64]) -> Int {
+  numbers.find(rng.next()) else panic("this isn't the caller's generator")
+}
