@@ -170,6 +170,9 @@ pub fn Filter.step<State: Owned, E>(
     }
   }
 
+  // Each guess gets about its fair share of the children.
+  claim if succeeds and result.resampled { before.is_fair(result.parents) }
+
   // A reading takes the weight from just those guesses that it calls impossible.
   claim if succeeds {
     every guess, origin in result.parents {
@@ -226,11 +229,18 @@ fn Filter.resampled_parents(self, edit rng: Rng) -> List<Size?> {
     origin is some(parent) and parent < @size() and @weights.is_alive(parent)
   }
 
+  claim @is_fair(result)
+
   counts = resampling.child_counts(@options.scheme, @weights.tickets(), edit rng)
   var parents = List<Size?>()
   for guess, count in counts {
     invariant every origin in parents {
       origin is some(parent) and parent < @size() and @weights.is_alive(parent)
+    }
+
+    invariant every i in 0..@size() {
+      parents.count(origin => origin is some(parent) and parent == i)
+        == if i < guess { counts[i] } else { 0 }
     }
 
     parents.grow_by(count, guess)
@@ -256,4 +266,17 @@ pub spec fn Filter.line_of_child(self, parent: Int, child: State) -> [State] {
   require 0 <= parent < @size()
 
   family_tree.extended(@line(parent), child, @tree.depth)
+}
+
+// Whether each guess has a number of children that the scheme allows for its weight.
+spec fn Filter.is_fair(self, parents: [Size?]) -> Bool {
+  tickets = @weights.tickets()
+  every guess in 0..@size() {
+    resampling.is_within_bounds(
+      @options.scheme,
+      tickets,
+      guess,
+      parents.count(origin => origin is some(parent) and parent == guess),
+    )
+  }
 }

@@ -14,16 +14,7 @@ pub type Tickets = Int where it >= 0
 pub fn child_counts(scheme: Scheme, tickets: [Tickets], edit rng: Rng) -> List<Int> {
   claim result.size == tickets.size and result.sum() == tickets.size
   claim every i, count in result { count >= 0 and (tickets[i] > 0 or count == 0) }
-
-  // A guess's fair share is `tickets.size * tickets[i] / tickets.sum()` children. Each scheme
-  // limits how far from that it can end up.
-  claim every i, count in result {
-    match scheme {
-      :systematic => excess(tickets, i, count).abs() < tickets.sum()
-      :stratified => excess(tickets, i, count).abs() < 2 * tickets.sum()
-      :residual => excess(tickets, i, count) > -tickets.sum()
-    }
-  }
+  claim every i, count in result { is_within_bounds(scheme, tickets, i, count) }
 
   total = tickets.sum()
   if total <= 0 { panic("some guess has tickets") }
@@ -114,6 +105,18 @@ fn by_residuals(tickets: [Tickets], total: Int, edit rng: Rng) -> List<Int> {
   }
 
   counts
+}
+
+// A guess's fair share is `tickets.size * tickets[guess] / tickets.sum()` children. Each scheme
+// limits how far from that it can end up.
+pub spec fn is_within_bounds(scheme: Scheme, tickets: [Tickets], guess: Int, count: Int) -> Bool {
+  require 0 <= guess < tickets.size
+
+  match scheme {
+    :systematic => excess(tickets, guess, count).abs() < tickets.sum()
+    :stratified => excess(tickets, guess, count).abs() < 2 * tickets.sum()
+    :residual => excess(tickets, guess, count) > -tickets.sum()
+  }
 }
 
 // How many children a guess has beyond its fair share, times the total of all the tickets.

@@ -107,6 +107,9 @@ pub fn Weights.tickets(self) -> List<Tickets> {
   claim result.size == @shares.size
   claim every i, held in result { @is_alive(i) or held == 0 }
 
+  // Each share is rounded down to a multiple of 2^-62, and isn't bent in any other way.
+  claim every i, held in result { some(held) == (@shares[i] * F64(1 << 62)).to_int() }
+
   @shares.map(share => {
     if share == 0.0 { return 0 }
     (share * ticket_pool).to_int(0) else panic("a share is from 0 to 1")
