@@ -150,27 +150,8 @@ pub fn Filter.step<State: Owned, E>(
 
   claim if fails { identical(self, before) }
   claim identical(@options, before.options)
-  claim if succeeds {
-    result.resampled == (before.effective_size() / F64(before.size()) < before.options.threshold)
-  }
-
-  claim if succeeds {
-    result.parents.size == @size() and every guess, origin in result.parents {
-      if origin is some(parent) {
-        parent < @size()
-          and before.weights()[parent] != 0.0
-          and (result.resampled or parent == guess)
-          and identical(@line(guess), before.line_of_child(parent, @state(guess)))
-      } else {
-        not result.resampled
-          and before.weights()[guess] == 0.0
-          and @weights()[guess] == 0.0
-          and identical(@line(guess), before.line(guess))
-      }
-    }
-  }
-
-  // Each guess gets about its fair share of the children.
+  claim if succeeds { result.resampled == before.is_below_threshold() }
+  claim if succeeds { @descends_from(before, result) }
   claim if succeeds and result.resampled { before.is_fair(result.parents) }
 
   // A reading takes the weight from just those guesses that it calls impossible.
@@ -218,7 +199,18 @@ pub fn Filter.predict<State: Owned, E>(
   edit rng: Rng,
   advance: fn(State, edit Rng) -> State fails E,
 ) -> Report fails E {
-  claim if fails { identical(self, old self) }
+  spec before = old self
+
+  claim if fails { identical(self, before) }
+  claim identical(@options, before.options)
+  claim if succeeds { result.resampled == before.is_below_threshold() }
+  claim if succeeds { @descends_from(before, result) }
+  claim if succeeds and result.resampled { before.is_fair(result.parents) }
+
+  // No guess is ruled out, apart from those that already were.
+  claim if succeeds {
+    every guess, origin in result.parents { (@weights()[guess] == 0.0) == (origin is none) }
+  }
 
   @step(edit rng, advance, _ => 0.0) catch Rejection(_) { panic("a score of 0 suits every guess") }
 }
@@ -266,6 +258,31 @@ pub spec fn Filter.line_of_child(self, parent: Int, child: State) -> [State] {
   require 0 <= parent < @size()
 
   family_tree.extended(@line(parent), child, @tree.depth)
+}
+
+// When resampling is due. This is kept apart from `needs_resampling`, which it checks.
+spec fn Filter.is_below_threshold(self) -> Bool {
+  @effective_size() / F64(@size()) < @options.threshold
+}
+
+// Whether the report says truly where each guess came from. Either it's the child of a guess that
+// had weight, and extends that one's path, or it was already ruled out and has stayed as it was.
+spec fn Filter.descends_from(self, before: Filter<State>, report: Report) -> Bool {
+  report.parents.size == @size()
+    and before.size() == @size()
+    and every guess, origin in report.parents {
+      if origin is some(parent) {
+        parent < @size()
+          and before.weights()[parent] != 0.0
+          and (report.resampled or parent == guess)
+          and identical(@line(guess), before.line_of_child(parent, @state(guess)))
+      } else {
+        not report.resampled
+          and before.weights()[guess] == 0.0
+          and @weights()[guess] == 0.0
+          and identical(@line(guess), before.line(guess))
+      }
+    }
 }
 
 // Whether each guess has a number of children that the scheme allows for its weight.

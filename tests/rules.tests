@@ -11,37 +11,40 @@ type Population = Int where 1 <= it <= 6
 type Quarters = Int where 0 <= it <= 4
 type Seed = u16
 
-// Each reading gives the likelihood of the first guess that's advanced, of the second, and so on.
+// A reading gives the likelihood of the first guess that's advanced, of the second, and so on.
+type Step = weigh([Quarters; 6]) | predict
+
 test "any run keeps the rules" (
   size: Population,
   scheme: Scheme,
   threshold: Quarters,
   history: History,
   seed: Seed,
-  readings: List<[Quarters; 6]>,
+  steps: List<Step>,
 ) {
   options = Options { scheme, threshold: F64(threshold) / 4.0, history }
   var filter = Filter<Trail>.new(List.filled_by(size, i => [i]), options), rng = random.new(seed)
-  for reading in readings {
+  for step in steps {
     before = copy filter
     effective_size = 1.0 / math.dot(before.weights(), before.weights())
     is_due = effective_size < options.threshold * F64(size)
     is_tie = effective_size.is_near(options.threshold * F64(size), 1e-9)
     var born = 0
-    report = filter.step(
-      edit rng,
-      (trail, _) => {
-        born += 1
-        trail + [born - 1]
-      },
-      trail => likelihood(trail, reading).ln(),
-    ) catch e {
-      expect e == :ruled_out and reading[..born].sum() == 0 and filter == before
-      continue
+    report = match step {
+      :weigh(reading) => filter.step(
+        edit rng,
+        (trail, _) => next_child(trail, edit born),
+        trail => likelihood(trail, step).ln(),
+      ) catch e {
+        expect e == :ruled_out and reading[..born].sum() == 0 and filter == before
+        continue
+      }
+      :predict => filter.predict(edit rng, (trail, _) => next_child(trail, edit born))
     }
 
     expect filter.size() == size and filter.weights().size == size
     expect report.resampled == is_due or is_tie
+    expect report.resampled == before.needs_resampling()
 
     var joint = List.filled(size, 0.0)
     for guess, origin in report.parents {
@@ -49,7 +52,7 @@ test "any run keeps the rules" (
       if origin is some(parent) {
         expect before.weights()[parent] > 0.0 and trail[..trail.size - 1] == before.state(parent)
         prior = if report.resampled { 1.0 / F64(size) } else { before.weights()[parent] }
-        joint[guess] = prior * likelihood(trail, reading)
+        joint[guess] = prior * likelihood(trail, step)
       } else {
         expect before.weights()[guess] == 0.0 and trail == before.state(guess)
       }
@@ -59,12 +62,21 @@ test "any run keeps the rules" (
 
     evidence = math.sum(joint)
     expect report.surprise.is_near(-evidence.ln(), 1e-9)
+    expect filter.total_surprise == before.total_surprise + report.surprise
     for guess, weight in filter.weights() { expect weight.is_near(joint[guess] / evidence, 1e-9) }
   }
 }
 
-fn likelihood(trail: Trail, reading: [Quarters]) -> F64 {
-  F64(reading[trail[trail.size - 1]]) / 4.0
+fn next_child(trail: Trail, edit born: Int) -> Trail {
+  born += 1
+  trail + [born - 1]
+}
+
+fn likelihood(trail: Trail, step: Step) -> F64 {
+  match step {
+    :weigh(reading) => F64(reading[trail[trail.size - 1]]) / 4.0
+    :predict => 1.0
+  }
 }
 
 fn expected_path(trail: Trail, history: History) -> List<Trail> {
