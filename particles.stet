@@ -153,6 +153,7 @@ pub fn Filter.step<State: Owned, E>(
   claim if succeeds { result.resampled == before.is_below_threshold() }
   claim if succeeds { @descends_from(before, result) }
   claim if succeeds and result.resampled { before.is_fair(result.parents) }
+  claim if succeeds and result.resampled { before.is_drawn_from(old rng, result.parents) }
 
   // A reading takes the weight from just those guesses that it calls impossible.
   claim if succeeds {
@@ -206,6 +207,7 @@ pub fn Filter.predict<State: Owned, E>(
   claim if succeeds { result.resampled == before.is_below_threshold() }
   claim if succeeds { @descends_from(before, result) }
   claim if succeeds and result.resampled { before.is_fair(result.parents) }
+  claim if succeeds and result.resampled { before.is_drawn_from(old rng, result.parents) }
 
   // No guess is ruled out, apart from those that already were.
   claim if succeeds {
@@ -221,7 +223,8 @@ fn Filter.resampled_parents(self, edit rng: Rng) -> List<Size?> {
     origin is some(parent) and parent < @size() and @weights.is_alive(parent)
   }
 
-  claim @is_fair(result)
+  claim @is_fair(result) and @is_drawn_from(old rng, result)
+  claim identical(rng, resampling.draw(@options.scheme, @weights.tickets(), old rng).rng)
 
   counts = resampling.child_counts(@options.scheme, @weights.tickets(), edit rng)
   var parents = List<Size?>()
@@ -231,8 +234,7 @@ fn Filter.resampled_parents(self, edit rng: Rng) -> List<Size?> {
     }
 
     invariant every i in 0..@size() {
-      parents.count(origin => origin is some(parent) and parent == i)
-        == if i < guess { counts[i] } else { 0 }
+      child_count(parents, i) == if i < guess { counts[i] } else { 0 }
     }
 
     parents.grow_by(count, guess)
@@ -289,11 +291,26 @@ spec fn Filter.descends_from(self, before: Filter<State>, report: Report) -> Boo
 spec fn Filter.is_fair(self, parents: [Size?]) -> Bool {
   tickets = @weights.tickets()
   every guess in 0..@size() {
-    resampling.is_within_bounds(
-      @options.scheme,
-      tickets,
-      guess,
-      parents.count(origin => origin is some(parent) and parent == guess),
-    )
+    resampling.is_within_bounds(@options.scheme, tickets, guess, child_count(parents, guess))
+  }
+}
+
+// Whether each guess has just the children that the scheme draws for it from this generator. The
+// bounds alone don't show that, since systematic resampling meets those of every scheme.
+spec fn Filter.is_drawn_from(self, rng: Rng, parents: [Size?]) -> Bool {
+  counts = resampling.draw(@options.scheme, @weights.tickets(), rng).counts
+  every guess, count in counts { child_count(parents, guess) == count }
+}
+
+spec fn child_count(parents: [Size?], guess: Int) -> Int {
+  parents.count(origin => origin is some(parent) and parent == guess)
+}
+
+// The generator as the next step's resampling leaves it, if that's due.
+internal spec fn Filter.rng_after_resampling(self, rng: Rng) -> Rng {
+  if @is_below_threshold() {
+    resampling.draw(@options.scheme, @weights.tickets(), rng).rng
+  } else {
+    rng
   }
 }

@@ -32,6 +32,20 @@ pub fn step_with_scores(edit filter: Filter<u8>, edit rng: Rng, scores: [F64; 25
   )
 }
 
+// These two make steps whose moves draw nothing, so that only resampling can use the generator. It
+// has to use up the numbers that it draws, or they would be given out again.
+pub fn step_without_noise(edit filter: Filter<u8>, edit rng: Rng, scores: [F64; 256]) -> Report {
+  claim if succeeds { identical(rng, (old filter).rng_after_resampling(old rng)) }
+
+  filter.step(edit rng, (state, _) => state, state => scores[state])
+}
+
+pub fn predict_without_noise(edit filter: Filter<u8>, edit rng: Rng) -> Report {
+  claim identical(rng, (old filter).rng_after_resampling(old rng))
+
+  filter.predict(edit rng, (state, _) => state)
+}
+
 pub data Stuck {}
 
 // A generic claim is only proved for the closures that it's given, so this gives some that can

@@ -107,6 +107,15 @@ fn by_residuals(tickets: [Tickets], total: Int, edit rng: Rng) -> List<Int> {
   counts
 }
 
+pub data Draw { counts: List<Int>, rng: Rng }
+
+// Returns the result of `child_counts`, and the generator as it leaves it. This is for claims,
+// which can't make a call that edits its argument.
+pub fn draw(scheme: Scheme, tickets: [Tickets], take rng: Rng) -> Draw {
+  counts = child_counts(scheme, tickets, edit rng)
+  Draw { counts, rng }
+}
+
 // A guess's fair share is `tickets.size * tickets[guess] / tickets.sum()` children. Each scheme
 // limits how far from that it can end up.
 pub spec fn is_within_bounds(scheme: Scheme, tickets: [Tickets], guess: Int, count: Int) -> Bool {
