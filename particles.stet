@@ -77,6 +77,7 @@ pub type Filter<State: Owned> {
   pub readonly total_surprise: F64 = 0.0,
 }
   claim @tree.size() >= 1 and @weights.shares.size == @tree.size()
+  claim @tree.depth == remembered_steps(@options.history)
   claim every pub method { @size() == (old self).size() }
 
 // Returns a filter whose guesses have equal weights.
@@ -259,7 +260,12 @@ pub spec fn Filter.line(self, guess: Int) -> [State] {
 pub spec fn Filter.line_of_child(self, parent: Int, child: State) -> [State] {
   require 0 <= parent < @size()
 
-  family_tree.extended(@line(parent), child, @tree.depth)
+  family_tree.extended(@line(parent), child, remembered_steps(@options.history))
+}
+
+// No list can be longer than the largest Size, so `whole` never cuts a path.
+spec fn remembered_steps(history: History) -> Int {
+  if history is :last_steps(steps) { steps } else { Size.largest() }
 }
 
 // When resampling is due. This is kept apart from `needs_resampling`, which it checks.
