@@ -30,6 +30,20 @@ test "pruning drops the ancestors that are beyond the depth" {
   expect tree.nodes.map(node => node.state) == ["c", "a2", "c1", "a2x", "a2y"]
 }
 
+// Pruning more often would change no path, but a long run would take quadratic time.
+test "pruning waits until the tree has doubled since the last time" {
+  var tree = FamilyTree<Text>.new(["a", "b"], 3), sizes = List<Size>()
+  for _ in 0..11 {
+    tree.grow([child(0, "a"), none])
+    tree.prune_if_due()
+    sizes.push(tree.stored_states())
+  }
+
+  // The paths never need more than 5 states. It's pruned at 4, which drops nothing, and at 8
+  // and 10.
+  expect sizes == [3, 4, 5, 6, 7, 5, 6, 7, 8, 9, 5]
+}
+
 type Guess = Int where 0 <= it < 3
 type Depth = Int where 0 <= it <= 40
 

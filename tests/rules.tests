@@ -24,6 +24,7 @@ test "any run keeps the rules" (
 ) {
   options = Options { scheme, threshold: F64(threshold) / 4.0, history }
   var filter = Filter<Trail>.new(List.filled_by(size, i => [i]), options), rng = random.new(seed)
+  var most_needed: Int = size
   for step in steps {
     before = copy filter
     effective_size = 1.0 / math.dot(before.weights(), before.weights())
@@ -60,6 +61,11 @@ test "any run keeps the rules" (
       expect filter.path(guess) == expected_path(trail, history)
     }
 
+    // No two trails are equal, so this counts the states that are on a path.
+    needed = Set.of(List.filled_by(size, guess => filter.path(guess)).flat_map(path => path)).size
+    most_needed = max(most_needed, needed)
+    expect needed <= filter.stored_states() < 2 * most_needed
+
     evidence = math.sum(joint)
     expect report.surprise.is_near(-evidence.ln(), 1e-9)
     expect filter.total_surprise == before.total_surprise + report.surprise
@@ -87,6 +93,8 @@ fn expected_path(trail: Trail, history: History) -> List<Trail> {
   }
 }
 
+// With the whole history, the peak depends on the draws. It's from 6,400 to 8,700 over 100 seeds,
+// so a change in the draws can fail this test without a leak. The test above has the exact bound.
 test "a long run keeps few of the 200,000 states that it makes" {
   (history, limit) =
     each((History.whole, 8000), (History.last_steps(5), 1200), (History.last_steps(0), 100))
