@@ -61,6 +61,7 @@ type Sample { value: F64, weight: F64 }
 // Returns the number of the guess with the most weight, or the first of them if there's a tie.
 pub fn Filter.heaviest(self) -> Size {
   claim result < @size()
+  claim every weight in @weights() { not (weight > @weights()[result]) }
 
   @weights().find_max_by(weight => weight) else panic("there's at least one guess")
 }

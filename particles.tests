@@ -132,6 +132,43 @@ test "estimates, worked by hand" {
   expect filter.quantile(fraction, state => values[state]) == expected
 }
 
+type Digit = Int where 0 <= it <= 9
+
+// These include a tie, a near tie, and some that are too light to change a sum.
+const likelihood_table = [0.0, 1.0, 0.5, 0.25, 0.999, 1.0, 1e-3, 1e-15, 1e-100, 1e-280]
+
+test "estimates agree with plain sums" (guesses: [(Digit, Digit); 5], tenths: Digit) {
+  likelihoods = guesses.map(((at, _)) => likelihood_table[at])
+  values = guesses.map(((_, value)) => F64(value))
+  total = math.sum(likelihoods)
+  var filter = numbered(5)
+  if total == 0.0 {
+    expect weigh(edit filter, likelihoods) fails :ruled_out
+    return
+  }
+
+  _ = weigh(edit filter, likelihoods)
+  mean = math.dot(likelihoods, values) / total
+  variance = math.dot(likelihoods, values.map(value => (value - mean).powi(2))) / total
+  expect filter.mean(state => values[state]).is_near(mean, 1e-12)
+  expect filter.variance(state => values[state]).is_near(variance, 1e-12)
+  expect some(filter.heaviest()) == likelihoods.find_where(a => likelihoods.all(b => a >= b))
+
+  // Even the lightest guess counts, so this tolerance is relative.
+  for guess, likelihood in likelihoods {
+    chance = likelihood / total
+    expect filter.probability(state => state == guess).is_near(chance, 1e-12 * chance)
+  }
+
+  fraction = F64(tenths) / 9.0
+  quantile = filter.quantile(fraction, state => values[state])
+  below = math.dot(likelihoods, values.map(value => if value < quantile { 1.0 } else { 0.0 }))
+  above = math.dot(likelihoods, values.map(value => if value > quantile { 1.0 } else { 0.0 }))
+  expect below / total <= fraction * (1.0 + 1e-12)
+    and above / total <= (1.0 - fraction) * (1.0 + 1e-12)
+  expect filter.probability(state => values[state] == quantile) > 0.0
+}
+
 test "a certainty has a probability of exactly 1" {
   filter = numbered(each(1..60))
   expect filter.probability(_ => true) == 1.0 and filter.probability(_ => false) == 0.0
@@ -184,6 +221,25 @@ test "the total surprise is that of all the readings together" {
   _ = weigh(edit filter, [0.1, 0.3])
   _ = weigh(edit filter, [0.8, 0.4])
   expect filter.total_surprise.is_near(10.0.ln(), 1e-12)
+}
+
+test "a likelihood above 1 lowers the total surprise" {
+  var filter = numbered(2)
+  _ = weigh(edit filter, [0.1, 0.3])
+  expect weigh(edit filter, [40.0, 20.0]).surprise.is_near(0.04.ln(), 1e-12)
+  expect filter.total_surprise.is_near(0.2.ln(), 1e-12)
+}
+
+test "a weight that's too small for an F64 is shown as the smallest normal one" {
+  var filter = numbered(2), rng = random.new(1)
+  _ = filter.step(edit rng, (state, _) => state, state => -5000.0 * F64(state))
+  expect filter.weights() == [1.0, F64.smallest_normal()]
+}
+
+test "each failure says what went wrong" {
+  expect "{Rejection.ruled_out}" == "the reading rules out every guess"
+  expect "{Rejection.bad_score}" == "a score is NaN or +infinity"
+  expect "{NoGuesses {}}" == "a filter needs at least one starting guess"
 }
 
 test "a normal score is the logarithm of the normal density" {
