@@ -1,5 +1,5 @@
-// Laws about which readings a step accepts. This file is only here for its proofs, and the
-// package's users can't import it.
+// Laws about which readings a step accepts, and which random numbers it uses. This file is only
+// here for its proofs, and the package's users can't import it.
 
 import random { Rng }
 import ./particles { Filter, Report, impossible }
@@ -13,6 +13,15 @@ pub fn step_with_scores(edit filter: Filter<u8>, edit rng: Rng, scores: [F64; 25
 
   // A reading that rules out none is accepted.
   claim if scores.all(score => score.is_finite()) { succeeds }
+
+  // NaN and +infinity never get into the weights, and nothing else is called a bad score.
+  claim if succeeds {
+    every guess, parent in result.parents {
+      if parent is not none { scores[filter.state(guess)] < F64.infinity() }
+    }
+  }
+
+  claim if scores.all(score => score < F64.infinity()) { succeeds or fails :ruled_out }
 
   // An accepted reading leaves some guess with weight, and takes it from just those that it rules
   // out.
