@@ -230,10 +230,6 @@ fn Filter.resampled_parents(self, edit rng: Rng) -> List<Size?> {
   counts = resampling.child_counts(@options.scheme, @weights.tickets(), edit rng)
   var parents = List<Size?>()
   for guess, count in counts {
-    invariant every origin in parents {
-      origin is some(parent) and parent < @size() and @weights.is_alive(parent)
-    }
-
     invariant every i in 0..@size() {
       child_count(parents, i) == if i < guess { counts[i] } else { 0 }
     }

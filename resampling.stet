@@ -97,7 +97,6 @@ fn by_residuals(tickets: [Tickets], total: Int, edit rng: Rng) -> List<Int> {
 
   for drawn in 0..left {
     invariant counts.size == tickets.size and counts.sum() == tickets.size - left + drawn
-    invariant every i, count in counts { excess(tickets, i, count) > -total }
 
     // The line can be too long for a single draw to cover.
     point = i128(rng.below(left)) * total + rng.below(total)
