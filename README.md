@@ -53,18 +53,24 @@ Paths merge only by resampling, so with `:whole` and readings that never call fo
 With an F64 as the state, a step that resamples takes about 50 to 100 ns for each guess. Residual resampling of a million guesses takes about 300 ns each.
 
 ## What's proved
-The prover checks the generic code with integer states, for calls that return.
-- A step never changes the number of guesses.
+The prover checks the generic code with integer states, and the moves and scores in proved.stet. The proofs cover calls that return, so that a step never panics is only tested. "A step" means both `step` and `predict`.
+- A step never changes the number of guesses, and one that fails leaves the filter as it was.
 - A guess with zero weight is never a parent. It keeps its zero weight and its path until resampling drops it.
 - A step resamples exactly when `effective_size()` is below the threshold. Working out the effective size is only tested.
-- A step that fails changes nothing. A reading that rules out every state fails with `:ruled_out`, and one with only finite scores is accepted. A reading takes the weight from just the guesses that it calls impossible, and never from all of them.
-- A guess's path is its parent's path, cut to the history's length, and then its own state. Pruning changes no path. That the `history` option sets this length is only tested.
-- Resampling works on weights that are rounded down to multiples of 2^-62. Given those, a guess's number of children is less than one from its fair share (systematic), less than two from it (stratified), or at least its whole part (residual). The rounding, and turning those numbers into a list of parents in the right proportions, are only tested.
+- A reading that rules out every state fails with `:ruled_out`, and one with only finite scores is accepted. That it's accepted when it rules out just some of the guesses is only tested. A score of NaN or +infinity is never accepted, and nothing else fails with `:bad_score`.
+- A reading takes the weight from just the guesses that it calls impossible, and never from all of them. `predict` rules no guess out. The sizes of the other weights are only tested.
+- A guess's path is its parent's path, cut to the length that the `history` option gives, and then its own state. Pruning changes no path. That this state is the one that `advance` made from the parent's is only tested.
+- Resampling rounds `weights()` down to multiples of 2^-62, and takes each guess's fair share from those. The number of times that a guess is in the report's `parents` is less than one from its fair share (systematic), less than two from it (stratified), or at least its whole part (residual).
+- Those numbers are the ones that the filter's `scheme` draws from the generator that you pass. If `advance` draws nothing, the step leaves your generator just where resampling did. The chances of a scheme's outcomes are only tested.
+- No guess outweighs `heaviest()`.
 
 ## What's only tested
-- Weights, estimates, surprise and paths agree with Bayes' rule on generated runs, with a Kalman filter, and with a sum over every history of a small hidden Markov model.
-- Every scheme is fair on average. For systematic and stratified, small cases are tried with every possible draw.
-- Pruning leaves exactly the states that are on some path, and the tree stays under twice the most that it has needed.
+- Weights, estimates, surprise and paths agree with Bayes' rule on generated runs, with a Kalman filter, and with a sum over every history of a small hidden Markov model. Weights agree with exact sums for pairs of readings whose scores range from the lowest F64 to the highest.
+- Every scheme is fair on average, from `weights()` to `parents`, and in a small case gives each of its outcomes as often as it should. For systematic and stratified, small cases are tried with every possible draw.
+- Resampling and each call of `advance` get different numbers from your generator.
+- The options' defaults are those in the table above.
+- Pruning waits until the tree has doubled, and leaves exactly the states that are on some path. The tree stays under twice the most that it has needed.
 - Huge, tiny and overflowing scores, a million guesses, and 200,000 steps all work.
 
+## What's checked at run time
 A guess's number and the threshold's range are checked at run time, and a wrong one panics. Use `Fraction.of(x)` for a threshold that comes from outside.
