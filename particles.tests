@@ -175,6 +175,13 @@ test "a certainty has a probability of exactly 1" {
   expect filter.heaviest() == 0
 }
 
+test "guesses that all agree have that value as their mean, and no variance" {
+  var filter = numbered(3)
+  _ = weigh(edit filter, [0.1, 0.3, 0.6])
+  value = each(7.0, 1.7e18, 1.7e200, F64.max_value())
+  expect filter.mean(_ => value) == value and filter.variance(_ => value) == 0.0
+}
+
 test "a small spread around a large value keeps its variance" {
   expect numbered(3).variance(state => 1e12 + F64(state)).is_near(2.0 / 3.0, 1e-6)
 }
