@@ -169,6 +169,37 @@ test "estimates agree with plain sums" (guesses: [(Digit, Digit); 5], tenths: Di
   expect filter.probability(state => values[state] == quantile) > 0.0
 }
 
+type Finite = F64 where it.is_finite()
+
+// The size of the weighted sum of `value - center`, which is 0 at the exact mean.
+fn imbalance(weights: [F64], values: [F64], center: F64) -> F64 {
+  math.exact_dot(weights + weights, values + List.filled(values.size, -center)).abs()
+}
+
+test "a mean is the nearest F64 to the exact one" (
+  guesses: [(Digit, Bool); 5],
+  a: Finite,
+  b: Finite,
+) {
+  var filter = numbered(6)
+  _ = weigh(edit filter, [0.3] + guesses.map(((at, _)) => likelihood_table[at]))
+  values = [a] + guesses.map(((_, is_a)) => if is_a { a } else { b })
+  mean = filter.mean(state => values[state])
+  expect min(a, b) <= mean <= max(a, b)
+
+  // A mean that's all but halfway between two F64s may go to either.
+  neighbor = mean.nextafter(each(F64.min_value(), F64.max_value()))
+  expect imbalance(filter.weights(), values, mean)
+    <= 1.000001 * imbalance(filter.weights(), values, neighbor)
+}
+
+test "with equal weights, a probability is an exact fraction" {
+  size = each(1..60)
+  for count in 0..=size {
+    expect numbered(size).probability(state => state < count) == F64(count) / F64(size)
+  }
+}
+
 test "a certainty has a probability of exactly 1" {
   filter = numbered(each(1..60))
   expect filter.probability(_ => true) == 1.0 and filter.probability(_ => false) == 0.0
