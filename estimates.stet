@@ -6,15 +6,17 @@ part of particles
 // Returns the weighted mean of some measure of the state. If there are several explanations, it can
 // fall between them, where no guess is. `probability` tells them apart.
 pub fn Filter.mean(self, measure: fn(State) -> F64) -> F64 {
-  var sum = math.ExactSum.new(), total = math.ExactSum.new()
+  var sum = math.ExactSum.new(), lowest = F64.infinity(), highest = -F64.infinity()
   for guess, weight in @weights() {
     if weight == 0.0 { continue }
-    sum.add_product(weight, measure(@state(guess)))
-    total.add(weight)
+    value = measure(@state(guess))
+    sum.add_product(weight, value)
+    lowest = min(lowest, value)
+    highest = max(highest, value)
   }
 
-  // The total is 1 but for rounding, which could otherwise push a probability over 1.
-  sum.value() / total.value()
+  // Products that underflow aren't exact, so a mean of tiny values could fall outside them.
+  max(lowest, min(normalized(sum, @excess_weight()), highest))
 }
 
 // Returns the weighted variance of a measure. It calls `measure` twice for each guess.
@@ -64,4 +66,21 @@ pub fn Filter.heaviest(self) -> Size {
   claim every weight in @weights() { not (weight > @weights()[result]) }
 
   @weights().find_max_by(weight => weight) else panic("there's at least one guess")
+}
+
+// How far rounding has left the sum of the weights above 1. It's tiny, and may be negative.
+fn Filter.excess_weight(self) -> F64 {
+  var excess = math.ExactSum.new()
+  excess.add_all(@weights())
+  excess.add(-1.0)
+  excess.value()
+}
+
+// Divides a weighted sum by the total weight, `1 + excess`. A plain division would round three
+// times, and make 3 guesses of 5 weigh more than 0.6. This takes the excess out while it's exact.
+fn normalized(take sum: math.ExactSum, excess: F64) -> F64 {
+  // The excess alone can make the sum overflow. A sum that's really infinite stays so.
+  rough = sum.value().clamp(F64.min_value(), F64.max_value())
+  sum.add(-rough * (excess / (1.0 + excess)))
+  sum.value()
 }

@@ -187,10 +187,11 @@ test "a mean is the nearest F64 to the exact one" (
   mean = filter.mean(state => values[state])
   expect min(a, b) <= mean <= max(a, b)
 
-  // A mean that's all but halfway between two F64s may go to either.
+  // A mean that's all but halfway between two F64s may go to either. Each product that underflows,
+  // there or here, can be off by the smallest F64.
   neighbor = mean.nextafter(each(F64.min_value(), F64.max_value()))
   expect imbalance(filter.weights(), values, mean)
-    <= 1.000001 * imbalance(filter.weights(), values, neighbor)
+    <= 1.000001 * imbalance(filter.weights(), values, neighbor) + 1e-322
 }
 
 test "with equal weights, a probability is an exact fraction" {
@@ -208,8 +209,8 @@ test "a certainty has a probability of exactly 1" {
 
 test "guesses that all agree have that value as their mean, and no variance" {
   var filter = numbered(3)
-  _ = weigh(edit filter, [0.1, 0.3, 0.6])
-  value = each(7.0, 1.7e18, 1.7e200, F64.max_value())
+  _ = weigh(edit filter, each([0.1, 0.3, 0.6], [0.3, 1.0, 1.0]))
+  value = each(7.0, 1.7e18, 1.7e200, F64.max_value(), 5e-324)
   expect filter.mean(_ => value) == value and filter.variance(_ => value) == 0.0
 }
 
@@ -234,6 +235,7 @@ test "a live guess's NaN or infinity shows in the estimate" {
   expect filter.mean(state => 0.0 / F64(state)).is_nan()
   expect filter.quantile(0.5, state => 0.0 / F64(state)).is_nan()
   expect filter.mean(state => 1.0 / F64(state)) == F64.infinity()
+  expect filter.mean(state => -1.0 / F64(state)) == -F64.infinity()
 }
 
 test "a step with no reading advances the guesses, and keeps their weights" {
