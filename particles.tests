@@ -214,6 +214,22 @@ test "guesses that all agree have that value as their mean, and no variance" {
   expect filter.mean(_ => value) == value and filter.variance(_ => value) == 0.0
 }
 
+// Returns a filter whose states are these numbers, after a reading of 0 with normal noise.
+fn after_reading_zero(guesses: List<F64>) -> Filter<F64> {
+  var filter = Filter.new(guesses), rng = random.new(1)
+  _ = filter.step(edit rng, (x, _) => x, x => normal_score(x, 1.0))
+  filter
+}
+
+test "a hopeless guess doesn't spoil an estimate, however far away it is" {
+  expect after_reading_zero([-1.0, 1.0, 1e154]).variance(x => x) == 1.0
+
+  // The states might be logarithms, as they are in a model of volatility.
+  filter = after_reading_zero([-1.0, 1.0, each(400.0, 709.0)])
+  expect filter.mean(x => x.exp()).is_near(1.0.cosh(), 1e-12)
+  expect filter.variance(x => x.exp()).is_near(1.0.sinh().powi(2), 1e-12)
+}
+
 test "a small spread around a large value keeps its variance" {
   expect numbered(3).variance(state => 1e12 + F64(state)).is_near(2.0 / 3.0, 1e-6)
 }
