@@ -169,6 +169,43 @@ test "estimates agree with plain sums" (guesses: [(Digit, Digit); 5], tenths: Di
   expect filter.probability(state => values[state] == quantile) > 0.0
 }
 
+// Weights and values that are powers of two can be multiplied exactly, whatever their sizes. These
+// are their exponents. The weights run from ordinary ones to some that are far too small for an
+// F64.
+const weight_powers = [0, -1, -60, -700, -1020, -1030, -1100, -2000, -2100, -1_000_000]
+const value_powers = [0, 1, -300, 60, 400, 511, 520, 1000, 1022, 1023]
+
+test "the mean and variance follow Bayes' rule at any magnitudes" (
+  guesses: [(Digit, Digit, Bool); 3],
+) {
+  powers = guesses.map(((at, _, _)) => weight_powers[at])
+  values = guesses.map(((_, at, is_negative)) => {
+    (if is_negative { -1.0 } else { 1.0 }).ldexp(value_powers[at])
+  })
+
+  // On this scale, the heaviest weight is 1.
+  top = powers.max() else panic("there are three guesses")
+  shifts = powers.map(power => power - top)
+  var filter = numbered(3), rng = random.new(1)
+  _ = filter.step(edit rng, (state, _) => state, state => F64(shifts[state]) * 2.0.ln())
+
+  total = math.sum_of(shifts, shift => 1.0.ldexp(shift))
+  terms = List.filled_by(3, i => (values[i] / total).ldexp(shifts[i]))
+  tolerance = math.sum_of(terms, term => 1e-9 * term.abs())
+  expect filter.mean(state => values[state]).is_near(math.exact_sum(terms), tolerance)
+
+  // The variance is also the sum over each pair of both weights times their distance squared.
+  variance = math.sum_of([(0, 1), (0, 2), (1, 2)], ((i, j)) => {
+    (digits, power) = ((0.5 * values[i] - 0.5 * values[j]) / total).frexp()
+    (4.0 * digits * digits).ldexp(2 * power + shifts[i] + shifts[j])
+  })
+
+  estimate = filter.variance(state => values[state])
+  expect estimate == variance
+    or (estimate / variance).is_near(1.0, 1e-9)
+    or estimate.is_near(variance, 1e-322)
+}
+
 type Finite = F64 where it.is_finite()
 
 // The size of the weighted sum of `value - center`, which is 0 at the exact mean.
