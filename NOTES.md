@@ -14,7 +14,7 @@
 7. Weights, estimates and surprise follow Bayes' rule, however small the likelihoods are.
 
 ## Other rules
-- A weight that's too small for an F64 is shown as the smallest normal one (about 2e-308), so 0 always means "ruled out". Its true size is remembered, and the guess can catch up until resampling drops it.
+- A weight that's too small for an F64 is shown as the smallest normal one (about 2e-308), so 0 always means "ruled out", in a `probability` too. Its true size is remembered: `mean` and `variance` use that, and the guess can catch up until resampling drops it.
 - Each weight is remembered as one F64, the logarithm of its ratio to the heaviest. So two guesses that both fall behind by 1e16 or more forget a small difference between them. That never disturbs the guesses that are ahead.
 - A reading is judged against the guesses that the step advanced. If the step resampled, a light guess that was dropped can't save it.
 - A failed step leaves the filter unchanged, but the caller's generator has moved on, so a second try draws other numbers.

@@ -10,7 +10,12 @@ pub fn Filter.mean(self, measure: fn(State) -> F64) -> F64 {
   for guess, weight in @weights() {
     if weight == 0.0 { continue }
     value = measure(@state(guess))
-    sum.add_product(weight, value)
+    if @weights.log_if_rounded_up(guess) is some(log) {
+      sum.add((log + value.abs().ln()).exp().copysign(value))
+    } else {
+      sum.add_product(weight, value)
+    }
+
     lowest = min(lowest, value)
     highest = max(highest, value)
   }
@@ -22,12 +27,32 @@ pub fn Filter.mean(self, measure: fn(State) -> F64) -> F64 {
 // Returns the weighted variance of a measure. It calls `measure` twice for each guess.
 pub fn Filter.variance(self, measure: fn(State) -> F64) -> F64 {
   mean = @mean(measure)
-  @mean(state => (measure(state) - mean).powi(2))
+  var sum = math.ExactSum.new()
+  for guess, weight in @weights() {
+    if weight == 0.0 { continue }
+
+    // The distance is halved, and weighted before it's squared, so it only overflows if the
+    // variance does.
+    half = 0.5 * measure(@state(guess)) - 0.5 * mean
+    if @weights.log_if_rounded_up(guess) is some(log) {
+      sum.add(4.0 * (log + 2.0 * half.abs().ln()).exp())
+    } else {
+      sum.add_product(4.0 * weight * half, half)
+    }
+  }
+
+  normalized(sum, @excess_weight())
 }
 
-// Returns the total weight of the guesses that pass a test.
+// Returns the total weight of the guesses that pass a test. Like a weight, it's only 0 if all of
+// them are ruled out.
 pub fn Filter.probability(self, holds: fn(State) -> Bool) -> F64 {
-  @mean(state => if holds(state) { 1.0 } else { 0.0 })
+  var sum = math.ExactSum.new()
+  for guess, weight in @weights() {
+    if weight != 0.0 and holds(@state(guess)) { sum.add(weight) }
+  }
+
+  normalized(sum, @excess_weight())
 }
 
 // Returns the lowest value of a measure that has at least `fraction` of the weight at or below it.

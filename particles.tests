@@ -200,10 +200,10 @@ test "the mean and variance follow Bayes' rule at any magnitudes" (
     (4.0 * digits * digits).ldexp(2 * power + shifts[i] + shifts[j])
   })
 
-  estimate = filter.variance(state => values[state])
-  expect estimate == variance
-    or (estimate / variance).is_near(1.0, 1e-9)
-    or estimate.is_near(variance, 1e-322)
+  // A variance can be right at the edge of overflow, so infinity counts as the highest F64.
+  expected = min(variance, F64.max_value())
+  estimate = min(filter.variance(state => values[state]), F64.max_value())
+  expect estimate.is_near(expected, 1e-9 * expected + 1e-322)
 }
 
 type Finite = F64 where it.is_finite()
@@ -284,8 +284,10 @@ test "the extreme quantiles reach the lightest guesses" {
 }
 
 test "a live guess's NaN or infinity shows in the estimate" {
-  filter = numbered(3)
+  var filter = numbered(3)
+  _ = weigh(edit filter, [each(1.0, 1e-320), 1.0, 1.0])
   expect filter.mean(state => 0.0 / F64(state)).is_nan()
+  expect filter.variance(state => 0.0 / F64(state)).is_nan()
   expect filter.quantile(0.5, state => 0.0 / F64(state)).is_nan()
   expect filter.mean(state => 1.0 / F64(state)) == F64.infinity()
   expect filter.mean(state => -1.0 / F64(state)) == -F64.infinity()
@@ -327,6 +329,7 @@ test "a weight that's too small for an F64 is shown as the smallest normal one" 
   var filter = numbered(2), rng = random.new(1)
   _ = filter.step(edit rng, (state, _) => state, state => -5000.0 * F64(state))
   expect filter.weights() == [1.0, F64.smallest_normal()]
+  expect filter.probability(state => state == 1) == F64.smallest_normal()
 }
 
 test "each failure says what went wrong" {

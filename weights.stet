@@ -58,6 +58,14 @@ pub fn Weights.is_alive(self, guess: Size) -> Bool {
   @shares[guess] != 0.0
 }
 
+// If a live guess's share is too small for an F64, returns the logarithm of its true size. Use that
+// to weigh a value, since a huge one would magnify the rounding.
+pub fn Weights.log_if_rounded_up(self, guess: Size) -> F64? {
+  require guess < @shares.size
+
+  if @shares[guess] == F64.smallest_normal() { @logs[guess] - @mass.ln() } else { none }
+}
+
 // Multiplies each weight by the likelihood of a reading. The scores are those likelihoods'
 // logarithms.
 pub fn Weights.updated(self, scores: [F64]) -> Update fails Rejection {
