@@ -276,6 +276,14 @@ test "with equal weights, a quantile is an exact rank" {
   expect numbered(100).quantile(F64(percent) / 100.0, state => F64(state + 1)) == F64(percent)
 }
 
+test "when two explanations are equally likely, the median is the top of the lower one" {
+  size = each(1..=20)
+  east = List.filled_by(size, i => 1.0 + 0.1 * F64(i))
+  filter = after_reading_zero(east + east.map(x => -x))
+  expect filter.probability(x => x < 0.0) == 0.5
+  expect filter.quantile(0.5, x => x) == -1.0
+}
+
 test "the extreme quantiles reach the lightest guesses" {
   var filter = numbered(3)
   _ = weigh(edit filter, [1e-200, 1.0, 1e-200])
