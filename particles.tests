@@ -284,6 +284,29 @@ test "when two explanations are equally likely, the median is the top of the low
   expect filter.quantile(0.5, x => x) == -1.0
 }
 
+// The fractions are each value's own probability, and the F64s on either side of that.
+test "a quantile is the lowest value whose probability reaches it" (guesses: List<(Digit, Digit)>) {
+  var filter = numbered(guesses.size + 1)
+  _ = weigh(edit filter, [0.3] + guesses.map(((at, _)) => likelihood_table[at]))
+  values = [4.5] + guesses.map(((_, value)) => F64(value))
+  for cut in Set.of(guesses.map(((_, value)) => value)) {
+    tie = filter.probability(state => values[state] <= F64(cut))
+    for fraction in [tie.nextafter(0.0), tie, tie.nextafter(1.0)] {
+      quantile = filter.quantile(fraction, state => values[state])
+      below = filter.probability(state => values[state] < quantile)
+      expect filter.probability(state => values[state] == quantile) > 0.0
+      expect filter.probability(state => values[state] <= quantile) >= fraction
+
+      // A probability can round up to 1 while there's still some weight above it.
+      if fraction == 1.0 {
+        expect filter.probability(state => values[state] > quantile) == 0.0
+      } else {
+        expect below < fraction or below == 0.0
+      }
+    }
+  }
+}
+
 test "the extreme quantiles reach the lightest guesses" {
   var filter = numbered(3)
   _ = weigh(edit filter, [1e-200, 1.0, 1e-200])
