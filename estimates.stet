@@ -58,29 +58,36 @@ pub fn Filter.probability(self, holds: fn(State) -> Bool) -> F64 {
 // Returns the lowest value of a measure that has at least `fraction` of the weight at or below it.
 // So 0.5 gives the median, and 0.05 and 0.95 a 90% interval. It's NaN if any value is.
 pub fn Filter.quantile(self, fraction: Fraction, measure: fn(State) -> F64) -> F64 {
-  // On this scale equal weights are each 1, so their sums are exact, and a tie stays a tie.
-  unit = @weights()[@heaviest()]
   var samples = List<Sample>()
   for guess, weight in @weights() {
     if weight == 0.0 { continue }
     value = measure(@state(guess))
     if value.is_nan() { return value }
-    samples.push(Sample { value, weight: weight / unit })
+    samples.push(Sample { value, weight })
   }
 
   samples.sort_by(sample => sample.value)
 
   // The highest value may be too light to change a sum, so a fraction of 1 doesn't search for it.
-  if fraction < 1.0 {
-    total = math.sum_of(samples, sample => sample.weight)
-    var below = 0.0
-    for sample in samples {
-      below += sample.weight
-      if below / total >= fraction { return sample.value }
+  if fraction == 1.0 { return samples[samples.size - 1].value }
+
+  // The weights are added up just as in `probability`, so that a tie stays a tie. Reading an exact
+  // sum is slow, so this is a binary search, in which `below` is the weight before `low`.
+  excess = @excess_weight()
+  var low = 0, high = samples.size - 1, below = math.ExactSum.new()
+  while low < high {
+    middle = (low + high) / 2
+    var through_middle = copy below
+    for sample in samples[low..=middle] { through_middle.add(sample.weight) }
+    if normalized(through_middle, excess) >= fraction {
+      high = middle
+    } else {
+      low = middle + 1
+      below = through_middle
     }
   }
 
-  samples[samples.size - 1].value
+  samples[low].value
 }
 
 type Sample { value: F64, weight: F64 }
