@@ -110,9 +110,10 @@ fn Filter.excess_weight(self) -> F64 {
 
 // Divides a weighted sum by the total weight, `1 + excess`. A plain division would round three
 // times, and make 3 guesses of 5 weigh more than 0.6. This takes the excess out while it's exact.
-fn normalized(take sum: math.ExactSum, excess: F64) -> F64 {
+fn normalized(sum: math.ExactSum, excess: F64) -> F64 {
   // The excess alone can make the sum overflow. A sum that's really infinite stays so.
   rough = sum.value().clamp(F64.min_value(), F64.max_value())
-  sum.add(-rough * (excess / (1.0 + excess)))
-  sum.value()
+  var corrected = copy sum
+  corrected.add(-rough * (excess / (1.0 + excess)))
+  corrected.value()
 }
