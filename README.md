@@ -59,7 +59,8 @@ The prover checks the generic code with integer states, and the moves and scores
 - A step resamples exactly when `effective_size()` is below the threshold. Working out the effective size is only tested.
 - A reading that rules out every state fails with `:ruled_out`, and one with only finite scores is accepted. That it's accepted when it rules out just some of the guesses is only tested. A score of NaN or +infinity is never accepted, and nothing else fails with `:bad_score`.
 - A reading takes the weight from just the guesses that it calls impossible, and never from all of them. `predict` rules no guess out. The sizes of the other weights are only tested.
-- A guess's path is its parent's path, cut to the length that the `history` option gives, and then its own state. Pruning changes no path. That this state is the one that `advance` made from the parent's is only tested.
+- A guess's path is its parent's path, cut to the length that the `history` option gives, and then its own state. Pruning changes no path.
+- A child's state is one that `advance` makes from its parent's state. Which random numbers `advance` gets is only tested.
 - Resampling rounds `weights()` down to multiples of 2^-62, and takes each guess's fair share from those. The number of times that a guess is in the report's `parents` is less than one from its fair share (systematic), less than two from it (stratified), or at least its whole part (residual).
 - Those numbers are the ones that the filter's `scheme` draws from the generator that you pass. If `advance` draws nothing, the step leaves your generator just where resampling did. The chances of a scheme's outcomes are only tested.
 - No guess outweighs `heaviest()`.

@@ -153,6 +153,7 @@ pub fn Filter.step<State: Owned, E>(
   claim identical(@options, before.options)
   claim if succeeds { result.resampled == before.is_below_threshold() }
   claim if succeeds { @descends_from(before, result) }
+  claim if succeeds { @is_advanced_from(before, result.parents, advance) }
   claim if succeeds and result.resampled { before.is_fair(result.parents) }
   claim if succeeds and result.resampled { before.is_drawn_from(old rng, result.parents) }
 
@@ -173,6 +174,10 @@ pub fn Filter.step<State: Owned, E>(
     invariant every i, child in children { child?.parent == parents[i] }
     invariant every i, child in children {
       identical(scores[i], if child is some(born) { score(born.state) } else { impossible })
+    }
+
+    invariant every child in children {
+      if child is some(born) { can_lead_to(advance, @tree.state(born.parent), born.state) }
     }
 
     if origin is some(parent) {
@@ -207,6 +212,7 @@ pub fn Filter.predict<State: Owned, E>(
   claim identical(@options, before.options)
   claim if succeeds { result.resampled == before.is_below_threshold() }
   claim if succeeds { @descends_from(before, result) }
+  claim if succeeds { @is_advanced_from(before, result.parents, advance) }
   claim if succeeds and result.resampled { before.is_fair(result.parents) }
   claim if succeeds and result.resampled { before.is_drawn_from(old rng, result.parents) }
 
@@ -287,6 +293,37 @@ spec fn Filter.descends_from(self, before: Filter<State>, report: Report) -> Boo
           and identical(@line(guess), before.line(guess))
       }
     }
+}
+
+// Whether each child's state is one that `advance` makes from its parent's.
+spec fn Filter.is_advanced_from<State: Owned, E>(
+  self,
+  before: Filter<State>,
+  parents: [Size?],
+  advance: fn(State, edit Rng) -> State fails E,
+) -> Bool {
+  every guess, origin in parents {
+    if origin is some(parent) { can_lead_to(advance, before.state(parent), @state(guess)) }
+  }
+}
+
+spec fn can_lead_to<State: Owned, E>(
+  advance: fn(State, edit Rng) -> State fails E,
+  parent: State,
+  child: State,
+) -> Bool {
+  any rng: Rng {
+    advanced(advance, parent, rng) returns state and identical(state, child)
+  }
+}
+
+// This is for claims, which can't make a call that edits its argument.
+fn advanced<State: Owned, E>(
+  advance: fn(State, edit Rng) -> State fails E,
+  state: State,
+  take rng: Rng,
+) -> State fails E {
+  advance(state, edit rng)
 }
 
 // Whether each guess has a number of children that the scheme allows for its weight.

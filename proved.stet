@@ -1,5 +1,5 @@
-// Laws about which readings a step accepts, and which random numbers it uses. This file is only
-// here for its proofs, and the package's users can't import it.
+// Laws about which readings a step accepts, where it moves the guesses, and which random numbers it
+// uses. This file is only here for its proofs, and the package's users can't import it.
 
 import random { Rng }
 import ./particles { Filter, Report, impossible }
@@ -53,6 +53,25 @@ pub fn predict_without_noise(edit filter: Filter<u8>, edit rng: Rng) -> Report {
   claim identical(rng, (old filter).rng_after_resampling(old rng))
 
   filter.predict(edit rng, (state, _) => state)
+}
+
+// Makes a step in which each state moves to the one that the list gives it.
+pub fn step_with_moves(
+  edit filter: Filter<u8>,
+  edit rng: Rng,
+  moves: [u8; 256],
+  scores: [F64; 256],
+) -> Report {
+  spec before = old filter
+
+  // Each child has made exactly one move from its own parent's state.
+  claim if succeeds {
+    every guess, origin in result.parents {
+      if origin is some(parent) { filter.state(guess) == moves[before.state(parent)] }
+    }
+  }
+
+  filter.step(edit rng, (state, _) => moves[state], state => scores[state])
 }
 
 pub data Stuck {}
