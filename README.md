@@ -57,7 +57,7 @@ The prover checks the generic code with integer states, and the moves and scores
 - A step never changes the number of guesses, and one that fails leaves the filter as it was.
 - A guess with zero weight is never a parent. It keeps its zero weight and its path until resampling drops it.
 - A step resamples exactly when `effective_size()` is below the threshold. Working out the effective size is only tested.
-- A reading that rules out every state fails with `:ruled_out`, and one with only finite scores is accepted. That it's accepted when it rules out just some of the guesses is only tested. A score of NaN or +infinity is never accepted, and nothing else fails with `:bad_score`.
+- A reading that rules out every state fails with `:ruled_out`. One that fits even one of the advanced guesses is accepted, unless a score is NaN or +infinity. Such a score is never accepted, and nothing else fails with `:bad_score`.
 - A reading takes the weight from just the guesses that it calls impossible, and never from all of them. `predict` rules no guess out. The sizes of the other weights are only tested.
 - A guess's path is its parent's path, cut to the length that the `history` option gives, and then its own state. Pruning changes no path.
 - A child's state is one that `advance` makes from its parent's state. Which random numbers `advance` gets is only tested.

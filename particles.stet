@@ -166,8 +166,26 @@ pub fn Filter.step<State: Owned, E>(
     }
   }
 
+  // A reading is only ruled out if it calls every child impossible.
+  claim if fails :ruled_out {
+    every guess in 0..before.size() {
+      if before.will_have_child(guess, old rng) {
+        any noise: Rng {
+          advanced(advance, before.state(guess), noise) returns state and score(state) == impossible
+        }
+      }
+    }
+  }
+
   resampled = @needs_resampling()
   parents = if resampled { @resampled_parents(edit rng) } else { @surviving_parents() }
+
+  prove every guess in 0..@size() {
+    if @will_have_child(guess, old rng) {
+      any origin in parents { origin == some(guess) }
+    }
+  }
+
   var children = List<Child<State>?>(), scores = List<F64>()
   for guess, origin in parents {
     invariant children.size == guess and scores.size == guess
@@ -351,5 +369,17 @@ internal spec fn Filter.rng_after_resampling(self, rng: Rng) -> Rng {
     resampling.draw(@options.scheme, @weights.tickets(), rng).rng
   } else {
     rng
+  }
+}
+
+// Whether the next step will give this guess a child, if it starts from this generator.
+internal spec fn Filter.will_have_child(self, guess: Int, rng: Rng) -> Bool {
+  require 0 <= guess < @size()
+
+  if @is_below_threshold() {
+    resampling.draw(@options.scheme, @weights.tickets(), rng).counts.get(guess) is some(count)
+      and count > 0
+  } else {
+    @weights()[guess] != 0.0
   }
 }

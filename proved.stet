@@ -71,6 +71,15 @@ pub fn step_with_moves(
     }
   }
 
+  // Unless a score is bad, a reading is accepted if it fits even one child.
+  claim every guess in 0..before.size() {
+    if scores.all(score => score < F64.infinity())
+        and before.will_have_child(guess, old rng)
+        and scores[moves[before.state(guess)]] != impossible {
+      succeeds
+    }
+  }
+
   filter.step(edit rng, (state, _) => moves[state], state => scores[state])
 }
 
