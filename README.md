@@ -53,7 +53,7 @@ Paths merge only by resampling, so with `:whole` and readings that never call fo
 With an F64 as the state, a step that resamples takes about 50 to 100 ns for each guess. Residual resampling of a million guesses takes about 300 ns each.
 
 ## What's proved
-The prover checks the generic code with integer states, and the moves and scores in proved.stet. The proofs cover calls that return, so that a step never panics is only tested. "A step" means both `step` and `predict`.
+The prover checks the generic code with integer states, and the moves and scores in proved.stet. The proofs don't rule out a panic, which is left to the tests. "A step" means both `step` and `predict`.
 - A step never changes the number of guesses, and one that fails leaves the filter as it was.
 - A guess with zero weight is never a parent. It keeps its zero weight and its path until resampling drops it.
 - A step resamples exactly when `effective_size()` is below the threshold. Working out the effective size is only tested.
@@ -66,7 +66,9 @@ The prover checks the generic code with integer states, and the moves and scores
 - No guess outweighs `heaviest()`.
 
 ## What's only tested
-- Weights, estimates, surprise and paths agree with Bayes' rule on generated runs, with a Kalman filter, and with a sum over every history of a small hidden Markov model. Weights agree with exact sums for pairs of readings whose scores range from the lowest F64 to the highest.
+- Weights, estimates, surprise and paths agree with Bayes' rule on generated runs, with a Kalman filter, and with a sum over every history of a small hidden Markov model. Weights agree with exact sums for pairs of readings whose scores range from the lowest F64 to the highest. Guesses that all fall behind by 1e12 or more lose precision, as NOTES.md explains.
+- The mean and variance follow Bayes' rule for huge values, and for weights that are too small for an F64. Guesses that all agree have exactly that mean, and no variance.
+- A quantile agrees exactly with `probability`, even at a tie.
 - Every scheme is fair on average, from `weights()` to `parents`, and in a small case gives each of its outcomes as often as it should. For systematic and stratified, small cases are tried with every possible draw.
 - Resampling and each call of `advance` get different numbers from your generator.
 - The options' defaults are those in the table above.

@@ -180,6 +180,7 @@ pub fn Filter.step<State: Owned, E>(
   resampled = @needs_resampling()
   parents = if resampled { @resampled_parents(edit rng) } else { @surviving_parents() }
 
+  // So the loop below scores a child of every guess that's due one.
   prove every guess in 0..@size() {
     if @will_have_child(guess, old rng) {
       any origin in parents { origin == some(guess) }
