@@ -11,7 +11,7 @@ pub data Child<State: Owned> { parent: Size, state: State }
 pub type FamilyTree<State: Owned> {
   nodes: List<Node<State>>,
 
-  // The node that holds each guess's latest state.
+  // The node that holds each guess's latest state. After `revise`, several guesses can share one.
   tips: List<Size>,
 
   // How many ancestors of each guess are remembered.
@@ -45,6 +45,15 @@ pub fn FamilyTree.state(self, guess: Size) -> read State {
   claim identical(some(result), @line(guess).last())
 
   @nodes[@tips[guess]].state
+}
+
+// Returns the state before the latest on a guess's path, if the path has one.
+pub fn FamilyTree.earlier_state(self, guess: Size) -> read State? {
+  require guess < @size()
+
+  // A parent that's beyond the depth stays linked until it's pruned, but isn't on the path.
+  if @depth == 0 { return none }
+  @nodes[try @nodes[@tips[guess]].parent].state
 }
 
 // Returns a guess's remembered ancestors, oldest first, and then its latest state.
@@ -116,6 +125,28 @@ pub fn FamilyTree.grow(edit self, take children: List<Child<State>?>) {
   } by {
     child_extends_parent(@nodes, tip, @depth)
   }
+}
+
+// Gives each guess the path of the guess that `sources` names for it, or its own if that's none.
+// Where `endings` has a state, that replaces the path's last one.
+pub fn FamilyTree.revise(edit self, sources: [Size?], take endings: List<State?>) {
+  require sources.size == @size() and endings.size == @size()
+
+  var tips = List<Size>()
+  for guess, ending in take endings {
+    tip = @tips[sources[guess] else guess]
+    match take ending {
+      none => tips.push(tip)
+
+      // Other guesses may share the old node, so it's left for pruning.
+      some(state) => {
+        tips.push(@nodes.size)
+        @nodes.push(Node { state, parent: @nodes[tip].parent })
+      }
+    }
+  }
+
+  @tips = tips
 }
 
 // Prunes the tree if it has doubled since it was last pruned. Pruning visits every node, so this

@@ -18,6 +18,28 @@ test "a path has no more ancestors than the depth" {
   expect two_generations(0).path(0) == ["a2x"]
 }
 
+test "the earlier state is the last but one that the path shows" {
+  expect two_generations(each(1, 9)).earlier_state(0) is some("a2")
+  expect two_generations(0).earlier_state(0) is none
+  expect FamilyTree<Text>.new(["a"], 9).earlier_state(0) is none
+}
+
+test "replacing a last state leaves alone the guesses that shared it" {
+  var tree = two_generations(9)
+  tree.revise([2, 2, 0], [none, none, none])
+  tree.revise([0, 1, none], ["c2", none, none])
+  if each(false, true) { tree.prune() }
+  expect tree.path(0) == ["c", "c2"] and tree.path(1) == ["c", "c1"]
+  expect tree.path(2) == ["a", "a2", "a2x"]
+}
+
+test "pruning drops a replaced state, and keeps a shared one once" {
+  var tree = two_generations(9)
+  tree.revise([0, 2, 2], ["a2z", none, none])
+  tree.prune()
+  expect tree.nodes.map(node => node.state) == ["a", "c", "a2", "c1", "a2z"]
+}
+
 test "pruning drops a branch that has died out" {
   var tree = two_generations(9)
   tree.prune()
