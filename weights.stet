@@ -1,4 +1,5 @@
-// A population's weights, and Bayes' rule for updating them.
+// A population's weights, and the two rules that work on scores: Bayes' rule for updating the
+// weights, and the Metropolis-Hastings rule for taking a candidate state.
 
 import math
 import ./resampling { Tickets }
@@ -122,6 +123,17 @@ pub fn Weights.tickets(self) -> List<Tickets> {
     if share == 0.0 { return 0 }
     (share * ticket_pool).to_int(0) else panic("a share is from 0 to 1")
   })
+}
+
+// Returns the chance that a guess takes a candidate in place of its own state.
+pub fn chance_of_taking(own_fit: F64, candidate_fit: F64, correction: F64) -> F64 fails Rejection {
+  if is_bad(own_fit) or is_bad(candidate_fit) or is_bad(correction) { fail :bad_score }
+  if candidate_fit == impossible or correction == impossible { return 0.0 }
+  if own_fit == impossible { return 1.0 }
+
+  // Any two of the three can be huge and cancel, and a plain sum could round the third away.
+  log = log_ratio(product(candidate_fit, correction), product(own_fit, 0.0))
+  if log >= 0.0 { 1.0 } else { log.exp() }
 }
 
 fn is_bad(score: F64) -> Bool { score.is_nan() or score == F64.infinity() }

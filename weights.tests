@@ -126,3 +126,25 @@ test "nearly equal weights aren't worth more than their number" {
     expect after([[0.0, F64(i) * 1e-12, 0.0]]).weights.effective_size <= 3.0
   }
 }
+
+test "an impossible candidate is never taken, and an impossible guess takes any other" {
+  (own, other) = (each(0.0, impossible), each(0.0, F64.max_value(), impossible))
+  expect chance_of_taking(own, impossible, other) == 0.0
+  expect chance_of_taking(own, other, impossible) == 0.0
+  expect chance_of_taking(impossible, F64.min_value(), F64.min_value()) == 1.0
+}
+
+test "the chance of taking a candidate agrees with an exact sum, at any magnitudes" {
+  scores = penalties[..] + rewards[..] + [0.5, -1e6, -1e6 - 1.0]
+  (own, candidate) = (each(scores), each(scores))
+  for correction in scores {
+    expected = min(1.0, math.exact_sum([candidate, -own, correction]).exp())
+    expect chance_of_taking(own, candidate, correction).is_near(expected, 1e-12 * expected)
+  }
+}
+
+test "a bad fit or correction is rejected, even beside an impossible one" {
+  var scores = [each(0.0, impossible); 3]
+  scores[each(0..3)] = each(F64.nan(), F64.infinity())
+  expect chance_of_taking(scores[0], scores[1], scores[2]) fails :bad_score
+}
