@@ -1,10 +1,11 @@
 // A particle filter for any type of state. It tracks something hidden with a fixed number of
 // weighted guesses. Each step advances the guesses and reweights them by a reading, after first
-// resampling them if a few have come to dominate.
+// resampling them if a few have come to dominate. Between steps, a refresh spreads copies out
+// again.
 
 pub module
 
-part estimates
+part estimates, refresh
 
 import math
 import random { Rng }
@@ -19,9 +20,9 @@ import ./weights { Weights }
 // - `residual` gives each guess the whole part of its share, and draws the rest independently.
 pub type Scheme = resampling.Scheme
 
-// Why a step's reading wasn't accepted.
+// Why a step's reading wasn't accepted, or a refresh failed.
 // - `ruled_out`: every guess that was scored was `impossible`.
-// - `bad_score`: a score was NaN or +infinity.
+// - `bad_score`: a score, a fit or a correction was NaN or +infinity.
 pub type Rejection = weights.Rejection
 
 // The score of a state that couldn't have produced the reading. It's -infinity, or `0.0.ln()`.
@@ -117,7 +118,7 @@ pub fn Filter.weights(self) -> [F64] { @weights.shares }
 // squares of the weights.
 pub fn Filter.effective_size(self) -> F64 { @weights.effective_size }
 
-// Whether the next step will begin by resampling.
+// Whether the next step or refresh will begin by resampling.
 pub fn Filter.needs_resampling(self) -> Bool {
   // Multiplying the threshold instead would round some ties the wrong way, as in 0.28 * 25.
   @effective_size() / F64(@size()) < @options.threshold

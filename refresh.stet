@@ -1,0 +1,75 @@
+// Resample-move. Resampling only copies guesses, so a refresh moves each one by rounds of the
+// Metropolis-Hastings rule, which spreads the copies out again without bending the belief.
+
+part of particles
+
+// What a proposal gives.
+pub data Candidate<State: Owned> {
+  state: State,
+
+  // The logarithm of the chance of proposing the way back, over that of the way there. It's 0 for a
+  // symmetric proposal.
+  correction: F64 = 0.0,
+}
+
+// What happened in a refresh.
+pub data RefreshReport {
+  // Whether the refresh began by resampling.
+  resampled: Bool,
+
+  // For each guess, the guess before the refresh that it came from. It's none for a guess that was
+  // already ruled out, and so stayed as it was.
+  parents: List<Size?>,
+
+  // How many candidates were proposed in all the rounds, and how many of those were taken.
+  tried: Size,
+  taken: Size,
+}
+
+// Spreads the guesses out between steps, after first resampling them if that's due. In each round,
+// each guess gets a candidate from `propose`, and takes it in place of its latest state with the
+// chance min(1, exp(candidate's fit - own fit + correction)).
+//
+// `fit` returns the natural logarithm, up to a constant, of how probable a state is, given the
+// readings so far and the guess's past. Its second argument is the state before that one on the
+// guess's path, if the path has one. Neither function is called for a guess that's ruled out.
+//
+// The only Rejection is `bad_score`. If the refresh fails, the filter is unchanged, though `rng`
+// has moved on.
+pub fn Filter.refresh<State: Owned, E>(
+  edit self,
+  edit rng: Rng,
+  rounds: Size,
+  propose: fn(State, edit Rng) -> Candidate<State> fails E,
+  fit: fn(State, read State?) -> F64 fails E,
+) -> RefreshReport fails Rejection | E {
+  resampled = @needs_resampling()
+  parents = if resampled { @resampled_parents(edit rng) } else { @surviving_parents() }
+
+  // A state may not be copyable, so a guess reads its parent's until it takes a candidate.
+  var moved = List<State?>.filled_by(@size(), _ => none), fits = List.filled(@size(), impossible)
+  var tried: Size = 0, taken: Size = 0
+  for round in 0..rounds {
+    for guess, origin in parents {
+      parent = origin else continue
+      state = if moved[guess] is some(latest) { latest } else { @tree.state(parent) }
+      earlier = @tree.earlier_state(parent)
+      if round == 0 { fits[guess] = fit(state, earlier) }
+
+      candidate = propose(state, edit rng)
+      candidate_fit = fit(candidate.state, earlier)
+      tried += 1
+      if rng.chance(weights.chance_of_taking(fits[guess], candidate_fit, candidate.correction)) {
+        moved[guess] = take candidate.state
+        fits[guess] = candidate_fit
+        taken += 1
+      }
+    }
+  }
+
+  // Nothing has changed so far, and nothing fails from here on.
+  if resampled { @weights = Weights.equal(@size()) }
+  @tree.revise(parents, moved)
+  @tree.prune_if_due()
+  RefreshReport { resampled, parents, tried, taken }
+}

@@ -1,0 +1,204 @@
+// Small refreshes whose every result can be worked out by hand.
+
+import particles { Candidate, Filter, Options, RefreshReport, Scheme, impossible }
+import random
+
+// Returns the guesses 10, 20, 30 and 40, after a step that adds 1 and has these likelihoods.
+fn stepped(likelihoods: [F64], options: Options = Options {}) -> Filter<Int> {
+  var filter = Filter<Int>.new([10, 20, 30, 40], options), rng = random.new(1)
+  _ = filter.step(edit rng, (x, _) => x + 1, x => likelihoods[x / 10 - 1].ln())
+  filter
+}
+
+const only_second = [0.0, 1.0, 0.0, 0.0]
+
+fn paths(filter: Filter<Int>) -> List<List<Int>> {
+  List.filled_by(filter.size(), guess => filter.path(guess))
+}
+
+// Adds 100 on its first call, 200 on its second, and so on.
+fn ever_further(x: Int, edit calls: Int) -> Candidate<Int> {
+  calls += 1
+  Candidate { state: x + 100 * calls }
+}
+
+test "without resampling, only the guesses with weight move, and no weight changes" {
+  var filter = stepped([1.0, 1.0, 2.0, 0.0]), rng = random.new(1)
+  var proposed_from = List<Int>(), fitted = List<Int>()
+  report = filter.refresh(
+    edit rng,
+    2,
+    (x, _) => {
+      proposed_from.push(x)
+      Candidate { state: x + 100 }
+    },
+    (x, _) => {
+      fitted.push(x)
+      if x < 215 { 0.0 } else { impossible }
+    },
+  )
+
+  expect report == RefreshReport { resampled: false, parents: [0, 1, 2, none], tried: 6, taken: 4 }
+  expect paths(filter) == [[10, 211], [20, 121], [30, 131], [40, 41]]
+  expect filter.weights() == [0.25, 0.25, 0.5, 0.0] and filter.mean(x => F64(x)) == 148.5
+  expect proposed_from == [11, 21, 31, 111, 121, 131]
+  expect fitted == [11, 111, 21, 121, 31, 131, 211, 221, 231]
+}
+
+test "the copies of one parent part, and the next step goes on from there" {
+  var filter = stepped(only_second, Options { scheme: each(Scheme.all) }), rng = random.new(1)
+  var calls = 0
+  report = filter.refresh(
+    edit rng,
+    1,
+    (x, _) => ever_further(x, edit calls),
+    (_, earlier) => {
+      expect earlier is some(20)
+      -1_000_000.0
+    },
+  )
+
+  expect report == RefreshReport { resampled: true, parents: [1, 1, 1, 1], tried: 4, taken: 4 }
+  expect paths(filter).sorted() == [[20, 121], [20, 221], [20, 321], [20, 421]]
+  expect filter.weights() == [0.25; 4] and filter.total_surprise == 4.0.ln()
+
+  expect not filter.step(edit rng, (x, _) => x + 1, _ => 0.0).resampled
+  expect paths(filter).has([20, 321, 322])
+}
+
+data OffTheMap {}
+
+test "with no rounds, a refresh only resamples" {
+  var filter = stepped(only_second), rng = random.new(1)
+  report = filter.refresh(edit rng, 0, (_, _) => fail OffTheMap {}, (_, _) => fail OffTheMap {})
+  expect report == RefreshReport { resampled: true, parents: [1, 1, 1, 1], tried: 0, taken: 0 }
+  expect paths(filter) == [[20, 21], [20, 21], [20, 21], [20, 21]]
+}
+
+test "a late bad fit or correction changes nothing, and resampling is still due" {
+  var filter = stepped(only_second), rng = random.new(1), calls = 0
+  bad = each(F64.nan(), F64.infinity())
+  (last_fit, last_correction) = each((bad, 0.0), (0.0, bad))
+  expect filter.refresh(
+    edit rng,
+    1,
+    (x, _) => {
+      state = ever_further(x, edit calls).state
+      Candidate { state, correction: if calls == 4 { last_correction } else { 0.0 } }
+    },
+    (x, _) => if x == 421 { last_fit } else { -1_000_000.0 },
+  ) fails :bad_score
+  expect filter == stepped(only_second) and filter.needs_resampling()
+  expect paths(filter) == [[10, 11], [20, 21], [30, 31], [40, 41]]
+  expect filter.weights() == only_second
+}
+
+test "a bad fit of a guess's own state fails the refresh" {
+  var filter = stepped(only_second), rng = random.new(1)
+  bad = each(F64.nan(), F64.infinity())
+  expect filter.refresh(
+    edit rng,
+    1,
+    (x, _) => Candidate { state: x + 100 },
+    (x, _) => if x == 21 { bad } else { 0.0 },
+  ) fails :bad_score
+  expect filter == stepped(only_second)
+}
+
+test "a late failure of the caller's own passes through, and changes nothing" {
+  var filter = stepped(only_second), rng = random.new(1), calls = 0
+  is_in_proposal = each(true, false)
+  expect filter.refresh(
+    edit rng,
+    1,
+    (x, _) => if is_in_proposal and calls == 3 {
+      fail OffTheMap {}
+    } else {
+      ever_further(x, edit calls)
+    },
+    (x, _) => if x == 421 { fail OffTheMap {} } else { -1_000_000.0 },
+  ) fails OffTheMap {}
+  expect filter == stepped(only_second)
+}
+
+test "before the first step there's no earlier state" {
+  var filter = Filter<Int>.new([5]), rng = random.new(1)
+  report = filter.refresh(
+    edit rng,
+    3,
+    (x, _) => Candidate { state: x + 1 },
+    (x, earlier) => {
+      expect earlier is none
+      if x == 6 { 0.0 } else { impossible }
+    },
+  )
+
+  expect report.tried == 3 and report.taken == 1
+  expect filter.path(0) == [6] and filter.weights() == [1.0]
+}
+
+test "with a history of no steps there's no earlier state" {
+  var filter = stepped(only_second, Options { history: :last_steps(0) }), rng = random.new(1)
+  var calls = 0
+  _ = filter.refresh(
+    edit rng,
+    1,
+    (x, _) => ever_further(x, edit calls),
+    (_, earlier) => {
+      expect earlier is none
+      -1_000_000.0
+    },
+  )
+
+  expect paths(filter).sorted() == [[121], [221], [321], [421]]
+}
+
+test "a weight survives a refresh, however small it is and however badly its guess fits" {
+  var filter = Filter<Int>.new([0, 1], Options { threshold: 0.0 }), rng = random.new(1)
+  _ = filter.step(edit rng, (x, _) => x, x => -5000.0 * F64(x))
+  _ = filter.refresh(
+    edit rng,
+    1,
+    (x, _) => Candidate { state: x + 2 },
+    (x, _) => if x == 2 { 0.0 } else { impossible },
+  )
+
+  _ = filter.step(edit rng, (x, _) => x, x => if x == 2 { -5000.0 } else { 0.0 })
+  expect paths(filter) == [[0, 2, 2], [1, 1, 1]] and filter.weights() == [0.5, 0.5]
+}
+
+test "replaced states don't pile up" {
+  var filter = Filter<Int>.new(List.filled(100, 0)), rng = random.new(1)
+  for _ in 0..10_000 {
+    _ = filter.refresh(edit rng, 1, (x, _) => Candidate { state: x + 1 }, (_, _) => 0.0)
+    expect filter.stored_states() <= 200
+  }
+
+  expect paths(filter).all(path => path == [10_000])
+}
+
+unique type Token { number: Int }
+
+test "a state that can't be copied can be resampled and moved" {
+  var filter = Filter<Token>.new(List.filled_by(3, i => Token { number: i })), rng = random.new(1)
+  _ = filter.step(
+    edit rng,
+    (token, _) => Token { number: token.number + 10 },
+    token => if token.number == 11 { 0.0 } else { impossible },
+  )
+
+  var calls = 0
+  _ = filter.refresh(
+    edit rng,
+    1,
+    (token, _) => Candidate {
+      state: Token { number: ever_further(token.number, edit calls).state },
+    },
+    (token, earlier) => {
+      expect earlier?.number == 1
+      if token.number < 200 { 0.0 } else { impossible }
+    },
+  )
+
+  expect List.filled_by(3, guess => filter.state(guess).number) == [111, 11, 11]
+}
