@@ -1,8 +1,8 @@
-// Compares the filter with two problems whose answers can be worked out exactly.
+// Compares the filter with problems whose answers can be worked out exactly.
 
 import math
-import particles { Filter, Options, Scheme, normal_score }
-import random
+import particles { Candidate, Filter, Options, Scheme, impossible, normal_score }
+import random { Rng }
 
 test "it follows a Kalman filter on a noisy random walk" {
   options = Options { scheme: each(Scheme.all), threshold: each(0.5, 1.0) }
@@ -43,6 +43,10 @@ table Weather | chance_of_wet: F64 {
 const changes: [[F64; 3]; 3] = [[0.7, 0.3, 0.0], [0.3, 0.4, 0.3], [0.1, 0.3, 0.6]]
 const was_wet = [false, true, true, false, true]
 
+fn next_day(today: Weather, edit rng: Rng) -> Weather {
+  Weather.all[rng.weighted(changes[Int(today)]) else panic("no chances")]
+}
+
 fn likelihood(weather: Weather, is_wet: Bool) -> F64 {
   if is_wet { weather.chance_of_wet } else { 1.0 - weather.chance_of_wet }
 }
@@ -64,13 +68,7 @@ test "its paths and total surprise match a sum over every history of the weather
   options = Options { scheme: each(Scheme.all), threshold: each(0.0, 0.5, 1.0) }
   var filter = Filter.new(List.filled(10_000, Weather.cloudy), options), rng = random.new(2)
   for is_wet in was_wet {
-    _ = filter.step(
-      edit rng,
-      (today, edit dice) => Weather.all[
-        dice.weighted(changes[Int(today)]) else panic("no chances")
-      ],
-      today => likelihood(today, is_wet).ln(),
-    )
+    _ = filter.step(edit rng, next_day, today => likelihood(today, is_wet).ln())
   }
 
   histories = every_history()
@@ -90,4 +88,105 @@ test "its paths and total surprise match a sum over every history of the weather
       math.sum_of(histories, ((days, chance)) => if days[day] == :stormy { chance } else { 0.0 })
     expect estimate.is_near(exact / evidence, 0.04)
   }
+}
+
+// Whatever the state is, this proposes "dry" four times as often as "wet".
+fn mostly_dry(day: Text, edit rng: Rng) -> Candidate<Text> {
+  state = if rng.chance(0.8) { "dry" } else { "wet" }
+  correction = if state == day { 0.0 } else if day == "dry" { 4.0.ln() } else { -(4.0.ln()) }
+  Candidate { state, correction }
+}
+
+fn mostly_wet(day: Text, _earlier: read Text?) -> F64 {
+  if day == "wet" { 3.0.ln() } else { 0.0 }
+}
+
+test "a correction makes up for a lopsided proposal" {
+  var filter = Filter<Text>.new(List.filled(100_000, "dry")), rng = random.new(1)
+  _ = filter.refresh(edit rng, 1, mostly_dry, mostly_wet)
+  expect filter.probability(day => day == "wet").is_near(0.2, 0.01)
+  _ = filter.refresh(edit rng, 30, mostly_dry, mostly_wet)
+  expect filter.probability(day => day == "wet").is_near(0.75, 0.01)
+}
+
+// Goes around the three kinds of weather, forward nine times as often as back.
+fn mostly_forward(today: Weather, edit rng: Rng) -> Candidate<Weather> {
+  (turn, correction) = if rng.chance(0.9) { (1, -(9.0.ln())) } else { (2, 9.0.ln()) }
+  Candidate { state: Weather.all[(Int(today) + turn) % 3], correction }
+}
+
+fn chance_of_wet_day(yesterday: Weather, today: Weather) -> F64 {
+  changes[Int(yesterday)][Int(today)] * today.chance_of_wet
+}
+
+test "a refresh doesn't bend the belief about two days' weather, with or without resampling" {
+  options = Options { threshold: each(0.0, 1.0) }
+  var filter = Filter.new(List.filled_by(30_000, i => Weather.all[i % 3]), options)
+  var rng = random.new(1)
+  _ = filter.step(edit rng, next_day, today => today.chance_of_wet.ln())
+
+  pairs = Weather.all.flat_map(yesterday => Weather.all.map(today => (yesterday, today)))
+  evidence = math.sum_of(pairs, ((yesterday, today)) => chance_of_wet_day(yesterday, today))
+  for rounds in [1, 10] {
+    report = filter.refresh(edit rng, rounds, mostly_forward, (today, earlier) => {
+      if earlier is some(yesterday) { chance_of_wet_day(yesterday, today).ln() } else { impossible }
+    })
+
+    // A refresh that moved nothing would pass the rest of this test.
+    expect report.taken > report.tried / 20
+
+    var belief = [[0.0; 3]; 3]
+    for guess, weight in filter.weights() {
+      days = filter.path(guess)
+      belief[Int(days[0])][Int(days[1])] += weight
+    }
+
+    for (yesterday, today) in pairs {
+      exact = chance_of_wet_day(yesterday, today) / evidence
+      expect belief[Int(yesterday)][Int(today)].is_near(exact, 0.08 * exact)
+    }
+  }
+}
+
+test "refreshing keeps the estimate of a constant right, and its guesses apart" {
+  var rng = random.new(1)
+  var filter = Filter.new(List.filled_by(1000, _ => 2.0 * rng.normal())), sum = 0.0
+  for count in 1..=1000 {
+    reading = if count % 2 == 1 { 1.7 } else { -0.3 }
+    sum += reading
+    _ = filter.step(edit rng, (x, _) => x, x => normal_score(reading - x, 1.0))
+    if not filter.needs_resampling() { continue }
+    spread = filter.variance(x => x).sqrt()
+    _ = filter.refresh(
+      edit rng,
+      10,
+      (x, edit noise) => Candidate { state: x + spread * noise.normal() },
+      (x, _) => -x * x / 8.0 - F64(count) * x * x / 2.0 + sum * x,
+    )
+  }
+
+  expect filter.mean(x => x).is_near(0.6998, 0.005)
+  expect filter.variance(x => x).sqrt().is_near(0.0316, 0.15 * 0.0316)
+  expect Set.of(List.filled_by(1000, guess => filter.state(guess).bits())).size > 900
+}
+
+test "a refresh recovers the spread after a sharp reading" {
+  var filter = Filter.new(List.filled(1000, 0.0)), rng = random.new(1)
+  _ = filter.step(
+    edit rng,
+    (x, edit noise) => x + noise.normal(),
+    x => normal_score(0.5 - x, 0.001),
+  )
+  _ = filter.refresh(
+    edit rng,
+    100,
+    (x, edit noise) => Candidate { state: x + 0.002 * noise.normal() },
+    (x, earlier) => {
+      start = earlier else panic("there has been a step")
+      normal_score(x - start, 1.0) + normal_score(0.5 - x, 0.001)
+    },
+  )
+
+  expect filter.mean(x => x).is_near(0.5, 0.0002)
+  expect filter.variance(x => x).sqrt().is_near(0.001, 0.15 * 0.001)
 }
