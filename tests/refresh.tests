@@ -75,6 +75,17 @@ test "with no rounds, a refresh only resamples" {
   expect paths(filter) == [[20, 21], [20, 21], [20, 21], [20, 21]]
 }
 
+test "a refresh resamples just as a step would" (scheme: Scheme, seed: u16) {
+  var plain = stepped([0.1, 0.0, 0.55, 0.35], Options { scheme, threshold: 1.0 })
+  var refreshed = copy plain, plain_rng = random.new(seed), rng = random.new(seed)
+  report = refreshed.refresh(edit rng, 0, (x, _) => Candidate { state: x }, (_, _) => 0.0)
+  _ = refreshed.step(edit rng, (x, edit noise) => x + noise.below(9), x => F64(x).ln())
+  expected = plain.step(edit plain_rng, (x, edit noise) => x + noise.below(9), x => F64(x).ln())
+  expect report.resampled and report.parents == expected.parents
+  expect paths(refreshed) == paths(plain) and refreshed.weights() == plain.weights()
+  expect refreshed.total_surprise == plain.total_surprise
+}
+
 test "a late bad fit or correction changes nothing, and resampling is still due" {
   var filter = stepped(only_second), rng = random.new(1), calls = 0
   bad = each(F64.nan(), F64.infinity())
@@ -175,6 +186,22 @@ test "replaced states don't pile up" {
   }
 
   expect paths(filter).all(path => path == [10_000])
+}
+
+test "a state can itself be none" {
+  var filter = Filter<Int?>.new([none]), rng = random.new(1)
+  _ = filter.predict(edit rng, (_, _) => 1)
+  _ = filter.refresh(
+    edit rng,
+    1,
+    (_, _) => Candidate<Int?> { state: none },
+    (_, earlier) => {
+      expect earlier is some(none)
+      0.0
+    },
+  )
+
+  expect filter.path(0) == [none, none]
 }
 
 unique type Token { number: Int }

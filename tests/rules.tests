@@ -1,8 +1,8 @@
 // Checks the rules in NOTES.md from outside, as a user would see them.
 
 import math
-import particles { Filter, History, Options, Scheme, normal_score }
-import random
+import particles { Candidate, Filter, History, Options, Scheme, impossible, normal_score }
+import random { Rng }
 
 // A state that records its own history, as the position that each of its ancestors had.
 type Trail = List<Int>
@@ -12,7 +12,14 @@ type Quarters = Int where 0 <= it <= 4
 type Seed = u16
 
 // A reading gives the likelihood of the first guess that's advanced, of the second, and so on.
-type Step = weigh([Quarters; 6]) | predict
+type Step = weigh([Quarters; 6]) | predict | refresh(Refresh)
+
+// `fits` says whether the first candidate that's proposed is possible, whether the second is, and
+// so on. `bad` picks one whose fit is NaN instead.
+data Refresh { rounds: Rounds, fits: [Bool; 18], bad: Attempt? }
+
+type Rounds = Int where 0 <= it <= 3
+type Attempt = Int where 0 <= it < 18
 
 test "any run keeps the rules" (
   size: Population,
@@ -25,7 +32,7 @@ test "any run keeps the rules" (
   options = Options { scheme, threshold: F64(threshold) / 4.0, history }
   var filter = Filter<Trail>.new(List.filled_by(size, i => [i]), options), rng = random.new(seed)
   var most_needed: Int = size
-  for step in steps {
+  for at, step in steps {
     before = copy filter
     effective_size = 1.0 / math.dot(before.weights(), before.weights())
     is_due = effective_size < options.threshold * F64(size)
@@ -41,6 +48,11 @@ test "any run keeps the rules" (
         continue
       }
       :predict => filter.predict(edit rng, (trail, _) => next_child(trail, edit born))
+      :refresh(plan) => {
+        check_refresh(edit filter, edit rng, plan, 100 * (at + 1))
+        check_memory(filter, edit most_needed)
+        continue
+      }
     }
 
     expect filter.size() == size and filter.weights().size == size
@@ -61,16 +73,81 @@ test "any run keeps the rules" (
       expect filter.path(guess) == expected_path(trail, history)
     }
 
-    // No two trails are equal, so this counts the states that are on a path.
-    needed = Set.of(List.filled_by(size, guess => filter.path(guess)).flat_map(path => path)).size
-    most_needed = max(most_needed, needed)
-    expect needed <= filter.stored_states() < 2 * most_needed
+    check_memory(filter, edit most_needed)
 
     evidence = math.sum(joint)
     expect report.surprise.is_near(-evidence.ln(), 1e-9)
     expect filter.total_surprise == before.total_surprise + report.surprise
     for guess, weight in filter.weights() { expect weight.is_near(joint[guess] / evidence, 1e-9) }
   }
+}
+
+// Makes a refresh, and compares it with a plain model. A candidate is a trail with a new last
+// entry, and those are numbered from `first_label`.
+fn check_refresh(edit filter: Filter<Trail>, edit rng: Rng, plan: Refresh, first_label: Int) {
+  before = copy filter
+  var proposed_from = List<Trail>()
+  report = filter.refresh(
+    edit rng,
+    plan.rounds,
+    (trail, _) => {
+      proposed_from.push(trail)
+      Candidate { state: relabeled(trail, first_label + proposed_from.size - 1) }
+    },
+    (trail, earlier) => {
+      path = expected_path(trail, before.options.history)
+      expect earlier == path.get(path.size - 2)
+      attempt = trail[trail.size - 1] - first_label
+      if attempt < 0 { return 0.0 }
+      if plan.bad == attempt { F64.nan() } else if plan.fits[attempt] { 0.0 } else { impossible }
+    },
+  ) catch e {
+    expect e == :bad_score and plan.bad == proposed_from.size - 1 and filter == before
+    return
+  }
+
+  expect filter.size() == before.size() and filter.total_surprise == before.total_surprise
+  expect report.resampled == before.needs_resampling() and not filter.needs_resampling()
+  for guess, weight in before.weights() {
+    if report.resampled {
+      expect report.parents[guess] is some(parent) and before.weights()[parent] > 0.0
+      expect filter.weights()[guess] == 1.0 / F64(before.size())
+    } else {
+      expect report.parents[guess] == if weight > 0.0 { some(guess) } else { none }
+      expect filter.weights()[guess] == weight
+    }
+  }
+
+  var trails =
+    List<Trail>.filled_by(before.size(), guess => before.state(report.parents[guess] else guess))
+  var tried = 0
+  for _ in 0..plan.rounds {
+    for guess, origin in report.parents {
+      if origin is none { continue }
+      expect proposed_from[tried] == trails[guess] and plan.bad != tried
+      if plan.fits[tried] {
+        trails[guess] = relabeled(trails[guess], first_label + tried)
+      }
+
+      tried += 1
+    }
+  }
+
+  expect report.tried == tried and proposed_from.size == tried
+  expect report.taken == plan.fits[..tried].count(fits => fits)
+  for guess, trail in trails {
+    expect filter.path(guess) == expected_path(trail, before.options.history)
+  }
+}
+
+fn relabeled(trail: Trail, label: Int) -> Trail { trail[..trail.size - 1] + [label] }
+
+fn check_memory(filter: Filter<Trail>, edit most_needed: Int) {
+  // No trail is made twice, so this counts the states that are on a path.
+  paths = List.filled_by(filter.size(), guess => filter.path(guess))
+  needed = Set.of(paths.flat_map(path => path)).size
+  most_needed = max(most_needed, needed)
+  expect needed <= filter.stored_states() < 2 * most_needed
 }
 
 fn next_child(trail: Trail, edit born: Int) -> Trail {
@@ -81,7 +158,7 @@ fn next_child(trail: Trail, edit born: Int) -> Trail {
 fn likelihood(trail: Trail, step: Step) -> F64 {
   match step {
     :weigh(reading) => F64(reading[trail[trail.size - 1]]) / 4.0
-    :predict => 1.0
+    :predict | :refresh(_) => 1.0
   }
 }
 
