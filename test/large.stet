@@ -1,6 +1,7 @@
-// Runs a very wide filter and a very long one with each scheme, and prints how long they take.
+// Runs a very wide filter and a very long one with each scheme, refreshes them, and prints how long
+// they take.
 
-import particles { Filter, Options, Scheme, normal_score }
+import particles { Candidate, Filter, Options, Scheme, normal_score }
 import random
 
 data WrongResult { problem: Text }
@@ -18,6 +19,24 @@ fn track(scheme: Scheme, size: Size, steps: Size) -> Filter<F64> {
   filter
 }
 
+fn refresh(edit filter: Filter<F64>, times: Size, rounds: Size) {
+  var rng = random.new(2)
+  start = Clock.monotonic()
+  for _ in 0..times {
+    _ = filter.refresh(
+      edit rng,
+      rounds,
+      (x, edit noise) => Candidate { state: x + noise.normal() },
+      (x, earlier) => {
+        previous = earlier else panic("there has been a step")
+        normal_score(x - previous, 1.0) + normal_score(x, 1.0)
+      },
+    )
+  }
+
+  Console.print("  {times} refreshes of {rounds} rounds: {Clock.monotonic() - start}")
+}
+
 fn check(holds: Bool, problem: Str) {
   if not holds { fail WrongResult { problem } }
 }
@@ -25,12 +44,17 @@ fn check(holds: Bool, problem: Str) {
 fn main() {
   for scheme in Scheme.all {
     // A Kalman filter's variance goes 1/2, 3/5, 8/13.
-    wide = track(scheme, 1_000_000, 3)
+    var wide = track(scheme, 1_000_000, 3)
     check(wide.size() == 1_000_000, "the size changed")
     check(wide.variance(x => x).is_near(8.0 / 13.0, 0.005), "the variance is off")
+    refresh(edit wide, 2, 5)
+    check(wide.variance(x => x).is_near(8.0 / 13.0, 0.005), "refreshing bent the variance")
 
-    long = track(scheme, 10, 200_000)
+    var long = track(scheme, 10, 200_000)
     check(long.path(0).size == 200_001, "a path is cut short")
     check(long.stored_states() < 410_000, "dead branches piled up")
+    refresh(edit long, 200_000, 2)
+    check(long.path(0).size == 200_001, "refreshing changed a path's length")
+    check(long.stored_states() < 410_000, "replaced states piled up")
   }
 }
