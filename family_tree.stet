@@ -51,6 +51,14 @@ pub fn FamilyTree.state(self, guess: Size) -> read State {
 pub fn FamilyTree.earlier_state(self, guess: Size) -> read State? {
   require guess < @size()
 
+  spec path = @line(guess)
+
+  claim if result is some(state) {
+    path.size >= 2 and identical(state, path[path.size - 2])
+  } else {
+    path.size == 1
+  }
+
   // A parent that's beyond the depth stays linked until it's pruned, but isn't on the path.
   if @depth == 0 { return none }
   @nodes[try @nodes[@tips[guess]].parent].state
@@ -131,9 +139,29 @@ pub fn FamilyTree.grow(edit self, take children: List<Child<State>?>) {
 // Where `endings` has a state, that replaces the path's last one.
 pub fn FamilyTree.revise(edit self, sources: [Size?], take endings: List<State?>) {
   require sources.size == @size() and endings.size == @size()
+  proved require every source in sources {
+    if source is some(guess) { guess < @size() }
+  }
+
+  claim @size() == (old self).size() and @depth == old @depth
+  claim every guess, ending in old endings {
+    path = (old self).line(sources[guess] else guess)
+    identical(@line(guess), if ending is some(state) { ending_with(path, state) } else { path })
+  }
 
   var tips = List<Size>()
   for guess, ending in take endings {
+    invariant tips.size == guess and parents_come_first(@nodes)
+    invariant every i, new_tip in tips {
+      new_tip < @nodes.size
+        and if (old endings)[i] is some(state) {
+          @nodes[new_tip].parent == (old @nodes)[@tips[sources[i] else i]].parent
+            and identical(@nodes[new_tip].state, state)
+        } else {
+          new_tip == @tips[sources[i] else i]
+        }
+    }
+
     tip = @tips[sources[guess] else guess]
     match take ending {
       none => tips.push(tip)
@@ -236,6 +264,13 @@ pub spec fn extended<State: Exact>(path: [State], state: State, depth: Int) -> [
   require depth >= 0
 
   path[max(0, path.size - depth)..] + [state]
+}
+
+// A path whose last state has been replaced.
+pub spec fn ending_with<State: Exact>(path: [State], state: State) -> [State] {
+  require path.size >= 1
+
+  path[..path.size - 1] + [state]
 }
 
 // A node's state, after those of up to `depth` of its ancestors.

@@ -5,7 +5,7 @@
 
 pub module
 
-part estimates, refresh
+part estimates, refresh, proofs/refresh
 
 import math
 import random { Rng }

@@ -1,8 +1,9 @@
 // Laws about which readings a step accepts, where it moves the guesses, and which random numbers it
-// uses. This file is only here for its proofs, and the package's users can't import it.
+// uses, and about when a refresh succeeds. This file is only here for its proofs, and the package's
+// users can't import it.
 
 import random { Rng }
-import ./particles { Filter, Report, impossible }
+import ./particles { Candidate, Filter, RefreshReport, Report, impossible }
 
 // Makes a step with any moves at all, in which each state has the score that the list gives it.
 pub fn step_with_scores(edit filter: Filter<u8>, edit rng: Rng, scores: [F64; 256]) -> Report {
@@ -83,6 +84,36 @@ pub fn step_with_moves(
   filter.step(edit rng, (state, _) => moves[state], state => scores[state])
 }
 
+// Makes a refresh with any candidates at all, in which each state has the fit that the list gives
+// it.
+pub fn refresh_with_fits(
+  edit filter: Filter<u8>,
+  edit rng: Rng,
+  rounds: Size,
+  fits: [F64; 256],
+  correction: F64,
+) -> RefreshReport {
+  // Only a bad fit or correction fails a refresh. Impossible ones don't, even if they all are.
+  claim succeeds or fails :bad_score
+  claim if fits.all(fit => fit < F64.infinity()) and correction < F64.infinity() { succeeds }
+
+  // No guess is moved to a state that I've called impossible.
+  claim if succeeds {
+    every guess, origin in result.parents {
+      if fits[filter.state(guess)] == impossible {
+        filter.state(guess) == (old filter).state(origin else guess)
+      }
+    }
+  }
+
+  filter.refresh(
+    edit rng,
+    rounds,
+    (state, edit noise) => Candidate { state: state +% u8(noise.below(256)), correction },
+    (state, _) => fits[state],
+  )
+}
+
 pub data Stuck {}
 
 // A generic claim is only proved for the closures that it's given, so this gives some that can
@@ -90,6 +121,15 @@ pub data Stuck {}
 pub fn step_and_predict_with_failures(edit filter: Filter<Int>, edit rng: Rng) {
   _ = filter.step(edit rng, move_or_fail, state => if state == 0 { fail Stuck {} } else { 0.0 })
   _ = filter.predict(edit rng, move_or_fail)
+}
+
+pub fn refresh_with_failures(edit filter: Filter<Int>, edit rng: Rng, rounds: Size) {
+  _ = filter.refresh(
+    edit rng,
+    rounds,
+    (state, edit noise) => Candidate { state: move_or_fail(state, edit noise) },
+    (state, _) => if state == 0 { fail Stuck {} } else { 0.0 },
+  )
 }
 
 fn move_or_fail(state: Int, edit rng: Rng) -> Int {

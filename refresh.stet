@@ -43,6 +43,35 @@ pub fn Filter.refresh<State: Owned, E>(
   propose: fn(State, edit Rng) -> Candidate<State> fails E,
   fit: fn(State, read State?) -> F64 fails E,
 ) -> RefreshReport fails Rejection | E {
+  spec before = old self
+
+  claim if fails { identical(self, before) }
+  claim identical(@options, before.options) and identical(@total_surprise, before.total_surprise)
+  claim if succeeds { result.resampled == before.is_below_threshold() }
+  claim if succeeds { @is_refreshed_from(before, result) }
+  claim if succeeds and result.resampled { before.is_fair(result.parents) }
+  claim if succeeds and result.resampled { before.is_drawn_from(old rng, result.parents) }
+  claim if succeeds and result.resampled {
+    every weight in @weights() { weight == 1.0 / F64(@size()) }
+  }
+
+  claim if succeeds and not result.resampled { identical(@weights, before.weights) }
+
+  // A state only changes by taking a candidate, and never to one whose fit is impossible.
+  claim if succeeds { @changed_states(before, result.parents) <= result.taken }
+  claim if succeeds {
+    every guess, origin in result.parents {
+      if origin is some(parent) and not identical(@state(guess), before.state(parent)) {
+        fit(@state(guess), before.tree.earlier_state(parent)).is_finite()
+      }
+    }
+  }
+
+  claim if succeeds {
+    result.taken <= result.tried
+      and result.tried == rounds * result.parents.count(origin => origin is not none)
+  }
+
   resampled = @needs_resampling()
   parents = if resampled { @resampled_parents(edit rng) } else { @surviving_parents() }
 
@@ -50,7 +79,18 @@ pub fn Filter.refresh<State: Owned, E>(
   var moved = List<State?>.filled_by(@size(), _ => none), fits = List.filled(@size(), impossible)
   var tried: Size = 0, taken: Size = 0
   for round in 0..rounds {
+    invariant @are_fitted(parents, moved, fits, if round == 0 { 0 } else { @size() }, fit)
+    invariant taken <= tried and tried == round * parents.count(origin => origin is not none)
+    invariant moved.count(ending => ending is not none) <= taken
+
     for guess, origin in parents {
+      invariant @are_fitted(parents, moved, fits, if round == 0 { guess } else { @size() }, fit)
+      invariant taken <= tried
+        and tried
+          == round * parents.count(other => other is not none)
+            + parents[..guess].count(other => other is not none)
+      invariant moved.count(ending => ending is not none) <= taken
+
       parent = origin else continue
       state = if moved[guess] is some(latest) { latest } else { @tree.state(parent) }
       earlier = @tree.earlier_state(parent)
@@ -60,6 +100,8 @@ pub fn Filter.refresh<State: Owned, E>(
       candidate_fit = fit(candidate.state, earlier)
       tried += 1
       if rng.chance(weights.chance_of_taking(fits[guess], candidate_fit, candidate.correction)) {
+        prove candidate_fit.is_finite()
+
         moved[guess] = take candidate.state
         fits[guess] = candidate_fit
         taken += 1
@@ -72,4 +114,30 @@ pub fn Filter.refresh<State: Owned, E>(
   @tree.revise(parents, moved)
   @tree.prune_if_due()
   RefreshReport { resampled, parents, tried, taken }
+}
+
+// Whether the report says truly where each guess came from. Either it has the path of a guess that
+// had weight, in all but the last state, or it was already ruled out and has stayed as it was.
+spec fn Filter.is_refreshed_from(self, before: Filter<State>, report: RefreshReport) -> Bool {
+  report.parents.size == @size()
+    and before.size() == @size()
+    and every guess, origin in report.parents {
+      if origin is some(parent) {
+        parent < @size()
+          and before.weights()[parent] != 0.0
+          and (report.resampled or parent == guess)
+          and identical(@line(guess), family_tree.ending_with(before.line(parent), @state(guess)))
+      } else {
+        not report.resampled
+          and before.weights()[guess] == 0.0
+          and identical(@line(guess), before.line(guess))
+      }
+    }
+}
+
+// How many guesses don't have the state of the guess that they came from.
+spec fn Filter.changed_states(self, before: Filter<State>, parents: [Size?]) -> Int {
+  range_list(0, @size()).count(guess => {
+    not identical(@state(guess), before.state(parents[guess] else guess))
+  })
 }

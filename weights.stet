@@ -127,6 +127,22 @@ pub fn Weights.tickets(self) -> List<Tickets> {
 
 // Returns the chance that a guess takes a candidate in place of its own state.
 pub fn chance_of_taking(own_fit: F64, candidate_fit: F64, correction: F64) -> F64 fails Rejection {
+  claim if own_fit < F64.infinity()
+      and candidate_fit < F64.infinity()
+      and correction < F64.infinity() {
+    succeeds
+  } else {
+    fails :bad_score
+  }
+
+  claim if succeeds {
+    if candidate_fit == impossible or correction == impossible {
+      result == 0.0
+    } else if own_fit == impossible {
+      result == 1.0
+    }
+  }
+
   if is_bad(own_fit) or is_bad(candidate_fit) or is_bad(correction) { fail :bad_score }
   if candidate_fit == impossible or correction == impossible { return 0.0 }
   if own_fit == impossible { return 1.0 }
