@@ -1,5 +1,5 @@
 # particles
-A particle filter for any type of state, as a Stet package. It tracks something hidden with a fixed number of weighted guesses, so several quite different explanations of noisy readings can stay alive at once. It resamples only when a few guesses dominate, and keeps a pruned family tree of their histories.
+A particle filter for any type of state, as a Stet package. It tracks something hidden with a fixed number of weighted guesses, so several quite different explanations of noisy readings can stay alive at once. It resamples only when a few guesses dominate, can spread the copies out again, and keeps a pruned family tree of their histories.
 
 Add it to a program with `stet add PATH/TO/THIS/FOLDER local/particles`.
 
@@ -29,16 +29,59 @@ A step fails with `:ruled_out` if every guess is impossible, and with `:bad_scor
 
 demo/main.stet does that as it finds a boat among sandbanks that look alike. Build it with `stet build demo/main.stet -o tmp/demo`, and run `tmp/demo`.
 
+## Refreshing
+Resampling only copies guesses. If `advance` doesn't part the copies again, one value is soon left, and the filter reports no uncertainty about it. A refresh (resample-move) cures that between steps, with no time passing and no reading. This estimates a constant:
+
+```stet
+import local/particles { Candidate, Filter, normal_score }
+import random
+
+fn main() {
+  var rng = random.new(1), sum = 0.0
+  var filter = Filter.new(List.filled_by(1000, _ => 2.0 * rng.normal()))
+  for count in 1..=1000 {
+    reading = if count % 2 == 1 { 1.7 } else { -0.3 }
+    sum += reading
+    _ = filter.step(edit rng, (x, _) => x, x => normal_score(reading - x, 1.0))
+    if filter.needs_resampling() {
+      spread = filter.variance(x => x).sqrt()
+      _ = filter.refresh(
+        edit rng,
+        rounds: 10,
+        propose: (x, edit noise) => Candidate { state: x + spread * noise.normal() },
+        // The starting belief, and then all the readings so far, up to a constant.
+        fit: (x, _earlier) => normal_score(x, 2.0) + sum * x - F64(count) * x * x / 2.0,
+      )
+    }
+  }
+
+  deviation = filter.variance(x => x).sqrt()
+  Console.print("{filter.mean(x => x).to_fixed(2)} ± {deviation.to_fixed(2)}")  // 0.70 ± 0.03
+}
+```
+
+A refresh first resamples, if that's due. In each round, each guess with weight then gets a candidate, and takes it as the last state of its path with chance min(1, exp(candidate's fit − own fit + correction)). A candidate whose fit or correction is `impossible` is never taken, and a guess whose own fit is `impossible` takes any other. A fit or a correction that's NaN or +infinity fails with `:bad_score`. Your own functions' failures pass through, and any failure leaves the filter unchanged.
+
+**Refresh when `needs_resampling()` is true,** if the state is constant or slow, or the sensor is sharp. Do it before the next step, which would otherwise do the resampling itself. It's safe at other times too.
+
+**A fit has to include everything that makes the state more or less probable,** as a logarithm. The guesses drift toward whatever fit you give, so they forget what it leaves out.
+- For a constant, add the score of the starting belief and those of *all* the readings so far, and ignore the earlier state.
+- For a state that moves, add the score of the move from the earlier state and that of the latest step's reading, if it had one. In the first example that's `normal_score(position - previous - 1.0, 0.3) + normal_score(reading - position, 0.5)`, where `earlier is some(previous)`.
+- The earlier state is a `read State?`. It's none before the first step, when the fit is just the starting belief. It's always none with `:last_steps(0)`, so keep at least one step if your fit needs it.
+
+**A lopsided proposal needs a `correction`** in its `Candidate`: the logarithm of the chance of proposing the way back over that of the way there. It's 0 if you leave it out. To tune a proposal, look at the report. If hardly any of the candidates `tried` are `taken`, make smaller moves, and if nearly all are, make larger ones. When a sharp reading leaves just one guess, the filter's own spread is next to 0, so size the moves by the sensor's noise instead.
+
 ## Calls
 | Call | What it does |
 |-|-|
 | `Filter.new(guesses, options)` | Starts with equal weights. It fails if there are no guesses. |
 | `step(edit rng, advance, score)` | Resamples if that's due, advances the guesses and reweights them. It reports the reading's `surprise` (-ln of its predicted likelihood), whether it `resampled`, and the guesses' `parents`. |
 | `predict(edit rng, advance)` | Makes a step that has no reading. |
+| `refresh(edit rng, rounds, propose, fit)` | Resamples if that's due, and moves the guesses without changing the belief. It reports whether it `resampled`, the guesses' `parents`, and how many candidates were `tried` and `taken`. |
 | `mean(f)`, `variance(f)`, `quantile(fraction, f)`, `probability(test)` | Return weighted estimates. |
 | `size()`, `state(guess)`, `weights()`, `heaviest()` | Read the guesses, which are numbered from 0. |
 | `path(guess)` | Returns the states that led to a guess, oldest first. Only this call needs states that can be copied. |
-| `effective_size()`, `needs_resampling()` | Say how many equal guesses these are worth, and whether the next step will resample. |
+| `effective_size()`, `needs_resampling()` | Say how many equal guesses these are worth, and whether the next step or refresh will resample. |
 | `total_surprise` | Holds the sum of the surprises. A better model of the same readings has a lower one. |
 | `stored_states()` | Says how large the family tree is. |
 
@@ -50,7 +93,7 @@ demo/main.stet does that as it finds a boat among sandbanks that look alike. Bui
 
 Paths merge only by resampling, so with `:whole` and readings that never call for it, every state is kept.
 
-With an F64 as the state, a step that resamples takes about 50 to 100 ns for each guess. Residual resampling of a million guesses takes about 300 ns each.
+With an F64 as the state, a step that resamples takes about 50 to 100 ns for each guess. Residual resampling of a million guesses takes about 300 ns each. A refresh takes about 30 ns for each candidate, on top of any resampling.
 
 ## What's proved
 The prover checks the generic code with integer states, and the moves and scores in proved.stet. The proofs don't rule out a panic, which is left to the tests. "A step" means both `step` and `predict`.
@@ -63,6 +106,10 @@ The prover checks the generic code with integer states, and the moves and scores
 - A child's state is one that `advance` makes from its parent's state. Which random numbers `advance` gets is only tested.
 - Resampling rounds `weights()` down to multiples of 2^-62, and takes each guess's fair share from those. The number of times that a guess is in the report's `parents` is less than one from its fair share (systematic), less than two from it (stratified), or at least its whole part (residual).
 - Those numbers are the ones that the filter's `scheme` draws from the generator that you pass. If `advance` draws nothing, the step leaves your generator just where resampling did. The chances of a scheme's outcomes are only tested.
+- A refresh keeps a step's rules. The number of guesses stays the same, a guess with zero weight is never a parent, and a failure leaves the filter as it was. It resamples exactly when a step would, and gives each guess the same number of children.
+- A refresh that resamples leaves equal weights, and any other leaves the weights exactly as they were. Neither changes `total_surprise`.
+- After a refresh, a guess's path is its parent's in all but the last state, and a ruled-out guess's path is as it was. No more last states have changed than the report's `taken`, and none to a state whose fit is impossible. Which candidates are taken, and that the belief isn't bent, are only tested.
+- A refresh's `tried` is the rounds times the guesses that have weight. If your functions don't fail, it succeeds when no fit or correction is NaN or +infinity, and its only failure is `:bad_score`. That a bad one always fails it is only tested.
 - No guess outweighs `heaviest()`.
 
 ## What's only tested
@@ -71,9 +118,13 @@ The prover checks the generic code with integer states, and the moves and scores
 - A quantile agrees exactly with `probability`, even at a tie.
 - Every scheme is fair on average, from `weights()` to `parents`, and in a small case gives each of its outcomes as often as it should. For systematic and stratified, small cases are tried with every possible draw.
 - Resampling and each call of `advance` get different numbers from your generator.
+- Refreshes agree with a plain model on generated runs, including which states your functions are given. A ruled-out guess is never one of them.
+- The chance of taking a candidate agrees with an exact sum, for fits and corrections from the lowest F64 to the highest.
+- Guesses that follow the fit still follow it after a refresh, with or without resampling. Refreshing reaches the exact answers for a constant, a sharp sensor and a lopsided proposal.
+- Both examples on this page run as shown.
 - The options' defaults are those in the table above.
 - Pruning waits until the tree has doubled, and leaves exactly the states that are on some path. The tree stays under twice the most that it has needed.
-- Huge, tiny and overflowing scores, a million guesses, and 200,000 steps all work.
+- Huge, tiny and overflowing scores, a million guesses, 200,000 steps and 200,000 refreshes all work.
 
 ## What's checked at run time
 A guess's number and the threshold's range are checked at run time, and a wrong one panics. Use `Fraction.of(x)` for a threshold that comes from outside.

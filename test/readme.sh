@@ -1,0 +1,19 @@
+#!/bin/sh
+# Runs the README's examples as they're shown, in a program that adds this package.
+set -eu
+
+package=$PWD
+program=$(mktemp -d)
+trap 'rm -rf "$program"' EXIT
+cd "$program"
+cp "$package/package.stet" .
+stet add "$package" local/particles
+
+awk '/^```/ { file = /stet/ ? "example" ++count ".stet" : ""; next } file { print > file }' \
+  "$package/README.md"
+
+stet run example1.stet > wandering.txt
+stet run example2.stet > constant.txt
+cat wandering.txt constant.txt
+grep -q '^near 7.0, ' wandering.txt
+grep -qx '0.70 ± 0.03' constant.txt
