@@ -47,21 +47,23 @@ pub fn FamilyTree.state(self, guess: Size) -> read State {
   @nodes[@tips[guess]].state
 }
 
-// Returns the state before the latest on a guess's path, if the path has one.
-pub fn FamilyTree.earlier_state(self, guess: Size) -> read State? {
+// Returns the state that's `age` places before the latest on a guess's path, if the path has one.
+pub fn FamilyTree.earlier_state(self, guess: Size, age: Size) -> read State? {
   require guess < @size()
 
   spec path = @line(guess)
 
   claim if result is some(state) {
-    path.size >= 2 and identical(state, path[path.size - 2])
+    age < path.size and identical(state, path[path.size - 1 - age])
   } else {
-    path.size == 1
+    age >= path.size
   }
 
-  // A parent that's beyond the depth stays linked until it's pruned, but isn't on the path.
-  if @depth == 0 { return none }
-  @nodes[try @nodes[@tips[guess]].parent].state
+  // An ancestor that's beyond the depth stays linked until it's pruned, but isn't on the path.
+  if age > @depth { return none }
+  var at = @tips[guess]
+  for _ in 0..age { at = try @nodes[at].parent }
+  @nodes[at].state
 }
 
 // Returns a guess's remembered ancestors, oldest first, and then its latest state.

@@ -19,9 +19,16 @@ test "a path has no more ancestors than the depth" {
 }
 
 test "the earlier state is the last but one that the path shows" {
-  expect two_generations(each(1, 9)).earlier_state(0) is some("a2")
-  expect two_generations(0).earlier_state(0) is none
-  expect FamilyTree<Text>.new(["a"], 9).earlier_state(0) is none
+  expect two_generations(each(1, 9)).earlier_state(0, age: 1) is some("a2")
+  expect two_generations(0).earlier_state(0, age: 1) is none
+  expect FamilyTree<Text>.new(["a"], 9).earlier_state(0, age: 1) is none
+}
+
+test "a state of any age is found, as far back as the path goes" {
+  tree = two_generations(9)
+  expect tree.earlier_state(1, age: 0) is some("a2y") and tree.earlier_state(1, age: 2) is some("a")
+  expect tree.earlier_state(1, age: 3) is none and tree.earlier_state(2, age: 2) is none
+  expect two_generations(1).earlier_state(1, age: 2) is none
 }
 
 test "replacing a last state leaves alone the guesses that shared it" {
@@ -81,7 +88,13 @@ test "it agrees with a whole copy of each guess's path" (depth: Depth, steps: Li
 
     tree.grow(children)
     tree.prune_if_due()
-    for guess, path in paths { expect tree.path(guess) == path.last_items(depth + 1) }
+    for guess, path in paths {
+      remembered = path.last_items(depth + 1)
+      expect tree.path(guess) == remembered
+      for age in 0..=remembered.size {
+        expect tree.earlier_state(guess, age) == remembered.get(remembered.size - 1 - age)
+      }
+    }
 
     // No two states are equal, so this counts the nodes that are on a path.
     needed = Set.of(paths.flat_map(path => copy path.last_items(depth + 1))).size

@@ -62,7 +62,7 @@ pub fn Filter.refresh<State: Owned, E>(
   claim if succeeds {
     every guess, origin in result.parents {
       if origin is some(parent) and not identical(@state(guess), before.state(parent)) {
-        fit(@state(guess), before.tree.earlier_state(parent)).is_finite()
+        fit(@state(guess), before.tree.earlier_state(parent, age: 1)).is_finite()
       }
     }
   }
@@ -93,7 +93,7 @@ pub fn Filter.refresh<State: Owned, E>(
 
       parent = origin else continue
       state = if moved[guess] is some(latest) { latest } else { @tree.state(parent) }
-      earlier = @tree.earlier_state(parent)
+      earlier = @tree.earlier_state(parent, age: 1)
       if round == 0 { fits[guess] = fit(state, earlier) }
 
       candidate = propose(state, edit rng)
