@@ -1,11 +1,11 @@
 // A particle filter for any type of state. It tracks something hidden with a fixed number of
 // weighted guesses. Each step advances the guesses and reweights them by a reading, after first
 // resampling them if a few have come to dominate. Between steps, a refresh spreads copies out
-// again.
+// again, and a reading that arrives late can still be taken in.
 
 pub module
 
-part estimates, refresh, proofs/refresh
+part estimates, late, refresh, proofs/refresh
 
 import math
 import random { Rng }
@@ -20,7 +20,7 @@ import ./weights { Weights }
 // - `residual` gives each guess the whole part of its share, and draws the rest independently.
 pub type Scheme = resampling.Scheme
 
-// Why a step's reading wasn't accepted, or a refresh failed.
+// Why a reading wasn't accepted, or a refresh failed.
 // - `ruled_out`: every guess that was scored was `impossible`.
 // - `bad_score`: a score, a fit or a correction was NaN or +infinity.
 pub type Rejection = weights.Rejection
@@ -73,8 +73,8 @@ pub type Filter<State: Owned> {
   weights: Weights,
   pub readonly options: Options,
 
-  // The sum of every step's surprise, which is -ln of the likelihood of all the readings so far. Of
-  // two models of the same readings, the one with the lower total explains them better.
+  // The sum of every reading's surprise, which is -ln of the likelihood of all the readings so far.
+  // Of two models of the same readings, the one with the lower total explains them better.
   pub readonly total_surprise: F64 = 0.0,
 }
   claim @tree.size() >= 1 and @weights.shares.size == @tree.size()

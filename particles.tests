@@ -367,6 +367,7 @@ test "each failure says what went wrong" {
   expect "{Rejection.ruled_out}" == "the reading rules out every guess"
   expect "{Rejection.bad_score}" == "a score is NaN or +infinity"
   expect "{NoGuesses {}}" == "a filter needs at least one starting guess"
+  expect "{TooOld {}}" == "the reading is older than the filter's history"
 }
 
 test "a normal score is the logarithm of the normal density" {

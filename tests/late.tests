@@ -1,0 +1,159 @@
+// Late readings whose every result can be worked out by hand.
+
+import particles { Candidate, Filter, Options, Scheme, TooOld, impossible }
+import random
+
+// Returns the guesses 10, 20, 30 and 40, after a step that adds 1 and has these likelihoods.
+fn stepped(likelihoods: [F64], options: Options = Options {}) -> Filter<Int> {
+  var filter = Filter<Int>.new([10, 20, 30, 40], options), rng = random.new(1)
+  _ = filter.step(edit rng, (x, _) => x + 1, x => by_tens(x, likelihoods))
+  filter
+}
+
+// Scores 10 to 19 with the first likelihood, 20 to 29 with the second, and so on.
+fn by_tens(x: Int, likelihoods: [F64]) -> F64 { likelihoods[x / 10 - 1].ln() }
+
+fn add_one(edit filter: Filter<Int>) {
+  var rng = random.new(1)
+  _ = filter.predict(edit rng, (x, _) => x + 1)
+}
+
+fn after_two_steps() -> Filter<Int> {
+  var filter = stepped([0.1, 0.1, 0.2, 0.4])
+  add_one(edit filter)
+  filter
+}
+
+// Takes in a reading that favors no guess, and returns the states that it was scored on.
+fn scored_states(edit filter: Filter<Int>, age: Size) -> List<Int> {
+  var seen = List<Int>()
+  _ = filter.weigh_late(age, x => {
+    seen.push(x)
+    0.0
+  })
+
+  seen
+}
+
+fn paths(filter: Filter<Int>) -> List<List<Int>> {
+  List.filled_by(filter.size(), guess => filter.path(guess))
+}
+
+fn expect_weights(filter: Filter<Int>, expected: [F64]) {
+  for guess, weight in filter.weights() { expect weight.is_near(expected[guess], 1e-12) }
+}
+
+test "a late reading multiplies the weights, and adds its surprise to the total" {
+  var filter = after_two_steps()
+  surprise = filter.weigh_late(age: 1, x => by_tens(x, [0.8, 0.4, 0.2, 0.2]))
+  expect_weights(filter, [1.0 / 3.0, 1.0 / 6.0, 1.0 / 6.0, 1.0 / 3.0])
+  expect surprise.is_near((10.0 / 3.0).ln(), 1e-12)
+  expect filter.total_surprise.is_near((50.0 / 3.0).ln(), 1e-12)
+  expect paths(filter) == [[10, 11, 12], [20, 21, 22], [30, 31, 32], [40, 41, 42]]
+}
+
+test "the age counts back from the current states to the starting guesses" {
+  var filter = after_two_steps()
+  expect scored_states(edit filter, age: 0) == [12, 22, 32, 42]
+  expect scored_states(edit filter, age: 1) == [11, 21, 31, 41]
+  expect scored_states(edit filter, age: 2) == [10, 20, 30, 40]
+}
+
+test "a reading can come before any step" {
+  var filter = Filter<Int>.new([10, 20, 30, 40])
+  expect filter.weigh_late(age: 1, _ => 0.0) fails TooOld {}
+  surprise = filter.weigh_late(age: 0, x => by_tens(x, [0.1, 0.1, 0.2, 0.4]))
+  expect_weights(filter, [0.125, 0.125, 0.25, 0.5])
+  expect surprise.is_near(5.0.ln(), 1e-12) and paths(filter) == [[10], [20], [30], [40]]
+}
+
+test "across a resampling, each guess is scored on its own ancestor" {
+  var filter = stepped([1.0, 1.0, 0.0, 0.0], Options { scheme: each(Scheme.all), threshold: 0.75 })
+  add_one(edit filter)
+  surprise = filter.weigh_late(age: 1, x => by_tens(x, [0.75, 0.25]))
+  expect paths(filter) == [[10, 11, 12], [10, 11, 12], [20, 21, 22], [20, 21, 22]]
+  expect_weights(filter, [0.375, 0.375, 0.125, 0.125])
+  expect surprise.is_near(2.0.ln(), 1e-12) and filter.total_surprise.is_near(4.0.ln(), 1e-12)
+  expect scored_states(edit filter, age: 1) == [11, 11, 21, 21]
+}
+
+test "a late reading never resamples, but decides whether the next step does" {
+  var filter = stepped([0.1, 0.1, 0.1, 0.9]), rng = random.new(1)
+  expect filter.needs_resampling()
+  _ = filter.weigh_late(age: 0, x => by_tens(x, [0.9, 0.9, 0.9, 0.1]))
+  expect_weights(filter, [0.25; 4])
+  expect paths(filter) == [[10, 11], [20, 21], [30, 31], [40, 41]] and not filter.needs_resampling()
+
+  _ = filter.weigh_late(age: 1, x => if x == 20 { 0.0 } else { impossible })
+  expect filter.weights() == [0.0, 1.0, 0.0, 0.0]
+  report = filter.predict(edit rng, (x, _) => x + 1)
+  expect report.resampled and report.parents == [1, 1, 1, 1]
+}
+
+test "only steps that succeed count toward the age, and a replaced state isn't scored" {
+  var filter = Filter<Int>.new([5]), rng = random.new(1)
+  _ = filter.step(edit rng, (x, _) => x + 1, _ => 0.0)
+  _ = filter.refresh(edit rng, 1, (x, _) => Candidate { state: x + 100 }, (_, _) => 0.0)
+  expect filter.step(edit rng, (x, _) => x + 1, _ => impossible) fails :ruled_out
+  add_one(edit filter)
+  for age, state in [107, 106, 5] { expect scored_states(edit filter, age) == [state] }
+  expect scored_states(edit filter, age: 3) fails TooOld {}
+}
+
+data OffTheMap {}
+
+test "each failure can be told from the others, and changes nothing" {
+  var filter = after_two_steps()
+  bad = each(F64.nan(), F64.infinity())
+  expect filter.weigh_late(each(3, Size.largest()), _ => fail OffTheMap {}) fails TooOld {}
+  expect filter.weigh_late(1, _ => impossible) fails :ruled_out
+  expect filter.weigh_late(1, x => if x == 41 { bad } else { -F64(x) }) fails :bad_score
+  expect filter.weigh_late(1, x => if x == 41 { fail OffTheMap {} } else { 1.0 }) fails OffTheMap {}
+  expect filter == after_two_steps() and filter.total_surprise.is_near(5.0.ln(), 1e-12)
+  expect_weights(filter, [0.125, 0.125, 0.25, 0.5])
+}
+
+test "a reading from beyond the history is too old, whether or not its states are pruned yet" {
+  kept = each(0, 1, 3)
+  var filter = Filter<Int>.new([0], Options { history: :last_steps(kept) })
+  for steps in 0..20 {
+    oldest = min(steps, kept)
+    expect scored_states(edit filter, oldest) == [steps - oldest]
+    expect scored_states(edit filter, oldest + 1) fails TooOld {}
+    add_one(edit filter)
+  }
+}
+
+test "a ruled-out guess isn't scored or revived, and its short path makes no reading too old" {
+  var filter = stepped([0.0, 1.0, 1.0, 2.0])
+  for _ in 0..2 { add_one(edit filter) }
+  expect filter.path(0) == [10, 11]
+  expect scored_states(edit filter, age: 1) == [22, 32, 42]
+  expect scored_states(edit filter, age: 3) == [20, 30, 40]
+  expect filter.weigh_late(age: 3, x => if x == 10 { 0.0 } else { impossible }) fails :ruled_out
+  expect filter.weights() == [0.0, 0.25, 0.25, 0.5]
+}
+
+test "a late reading lets a guess catch up from a weight that's too small for an F64" {
+  var filter = after_two_steps()
+  _ = filter.weigh_late(age: 1, x => if x == 11 { -5000.0 } else { 0.0 })
+  expect filter.weights()[0] == F64.smallest_normal()
+  _ = filter.weigh_late(age: 2, x => if x == 10 { 0.0 } else { -5000.0 })
+  expect_weights(filter, [0.125, 0.125, 0.25, 0.5])
+}
+
+test "a state that's itself none is scored like any other" {
+  var filter = Filter<Int?>.new([none, 1]), rng = random.new(1)
+  _ = filter.predict(edit rng, (_, _) => 2)
+  _ = filter.weigh_late(age: 1, x => if x is none { 0.0 } else { impossible })
+  expect filter.weights() == [1.0, 0.0]
+}
+
+unique type Token { number: Int }
+
+test "a state that can't be copied can be scored late" {
+  var filter = Filter<Token>.new(List.filled_by(3, i => Token { number: i })), rng = random.new(1)
+  _ = filter.predict(edit rng, (token, _) => Token { number: token.number + 1 })
+  _ = filter.weigh_late(age: 1, token => if token.number == 1 { 0.0 } else { impossible })
+  expect filter.weights() == [0.0, 1.0, 0.0]
+}
