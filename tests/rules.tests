@@ -1,7 +1,7 @@
 // Checks the rules in NOTES.md from outside, as a user would see them.
 
 import math
-import particles { Candidate, Filter, History, Options, Scheme, impossible, normal_score }
+import particles { Candidate, Filter, History, Options, Scheme, TooOld, impossible, normal_score }
 import random { Rng }
 
 // A state that records its own history, as the position that each of its ancestors had.
@@ -12,7 +12,7 @@ type Quarters = Int where 0 <= it <= 4
 type Seed = u16
 
 // A reading gives the likelihood of the first guess that's advanced, of the second, and so on.
-type Step = weigh([Quarters; 6]) | predict | refresh(Refresh)
+type Step = weigh([Quarters; 6]) | predict | refresh(Refresh) | late(Late)
 
 // `fits` says whether the first candidate that's proposed is possible, whether the second is, and
 // so on. `bad` picks one whose fit is NaN instead.
@@ -20,6 +20,11 @@ data Refresh { rounds: Rounds, fits: [Bool; 18], bad: Attempt? }
 
 type Rounds = Int where 0 <= it <= 3
 type Attempt = Int where 0 <= it < 18
+
+// A state's likelihood is picked from `reading` by the last entry of its trail.
+data Late { age: Age, reading: [Quarters; 6] }
+
+type Age = Int where 0 <= it <= 5
 
 test "any run keeps the rules" (
   size: Population,
@@ -31,7 +36,7 @@ test "any run keeps the rules" (
 ) {
   options = Options { scheme, threshold: F64(threshold) / 4.0, history }
   var filter = Filter<Trail>.new(List.filled_by(size, i => [i]), options), rng = random.new(seed)
-  var most_needed: Int = size
+  var most_needed: Int = size, steps_made = 0
   for at, step in steps {
     before = copy filter
     effective_size = 1.0 / math.dot(before.weights(), before.weights())
@@ -53,8 +58,13 @@ test "any run keeps the rules" (
         check_memory(filter, edit most_needed)
         continue
       }
+      :late(late) => {
+        check_late(edit filter, late, steps_made)
+        continue
+      }
     }
 
+    steps_made += 1
     expect filter.size() == size and filter.weights().size == size
     expect report.resampled == is_due or is_tie
     expect report.resampled == before.needs_resampling()
@@ -140,6 +150,44 @@ fn check_refresh(edit filter: Filter<Trail>, edit rng: Rng, plan: Refresh, first
   }
 }
 
+// Takes in a late reading, and compares it with a plain model. That finds a guess's past in its own
+// trail, and counts from the start.
+fn check_late(edit filter: Filter<Trail>, late: Late, steps_made: Int) {
+  before = copy filter
+  taken_at = steps_made - late.age
+  if taken_at < 0 or (before.options.history is :last_steps(kept) and late.age > kept) {
+    expect filter.weigh_late(late.age, _ => panic("nothing is scored")) fails TooOld {}
+    expect filter == before
+    return
+  }
+
+  var ancestors = List<Trail>(), joint = List.filled(before.size(), 0.0)
+  for guess, weight in before.weights() {
+    if weight == 0.0 { continue }
+    ancestor = copy before.state(guess)[..taken_at + 1]
+    joint[guess] = weight * likelihood(ancestor, :late(late))
+    ancestors.push(ancestor)
+  }
+
+  evidence = math.sum(joint)
+  var scored = List<Trail>()
+  surprise = filter.weigh_late(late.age, trail => {
+    scored.push(trail)
+    likelihood(trail, :late(late)).ln()
+  }) catch :ruled_out {
+    expect evidence == 0.0 and filter == before
+    return
+  }
+
+  expect scored == ancestors and surprise.is_near(-evidence.ln(), 1e-9)
+  expect filter.total_surprise == before.total_surprise + surprise
+  expect filter.size() == before.size() and filter.stored_states() == before.stored_states()
+  for guess, weight in filter.weights() {
+    expect weight.is_near(joint[guess] / evidence, 1e-9)
+    expect filter.path(guess) == before.path(guess)
+  }
+}
+
 fn relabeled(trail: Trail, label: Int) -> Trail { trail[..trail.size - 1] + [label] }
 
 fn check_memory(filter: Filter<Trail>, edit most_needed: Int) {
@@ -158,6 +206,7 @@ fn next_child(trail: Trail, edit born: Int) -> Trail {
 fn likelihood(trail: Trail, step: Step) -> F64 {
   match step {
     :weigh(reading) => F64(reading[trail[trail.size - 1]]) / 4.0
+    :late(late) => F64(late.reading[trail[trail.size - 1] % 6]) / 4.0
     :predict | :refresh(_) => 1.0
   }
 }
