@@ -190,3 +190,57 @@ test "a refresh recovers the spread after a sharp reading" {
   expect filter.mean(x => x).is_near(0.5, 0.0002)
   expect filter.variance(x => x).sqrt().is_near(0.001, 0.15 * 0.001)
 }
+
+fn wander(x: F64, edit rng: Rng) -> F64 { x + rng.normal() }
+
+// Dropping the late reading would give a mean of 2.25, and treating it as current 0.18.
+test "a reading that's three steps late gives the exact answer for a random walk" {
+  var filter = Filter.new(List.filled(100_000, 0.0)), rng = random.new(1)
+  for _ in 0..2 { _ = filter.predict(edit rng, wander) }
+  _ = filter.step(edit rng, wander, x => normal_score(3.0 - x, 1.0))
+  _ = filter.predict(edit rng, wander)
+  _ = filter.weigh_late(age: 3, x => normal_score(-1.0 - x, 1.0))
+
+  expect filter.mean(x => x).is_near(2.0, 0.05)
+  expect filter.variance(x => x).is_near(12.0 / 7.0, 0.07)
+  expect filter.total_surprise.is_near(4.811, 0.04)
+}
+
+// This test and the next follow the README's advice on what a fit includes.
+test "a moving state's fit includes a late reading only if it's of the latest step" {
+  (age, mean, variance) = each((0, 2.0, 2.0 / 3.0), (1, 1.5, 1.5))
+  var filter = Filter.new(List.filled(30_000, 0.0)), rng = random.new(1)
+  for _ in 0..2 { _ = filter.predict(edit rng, wander) }
+  _ = filter.weigh_late(age, x => normal_score(3.0 - x, 1.0))
+  report = filter.refresh(
+    edit rng,
+    10,
+    (x, edit noise) => Candidate { state: wander(x, edit noise) },
+    (x, earlier) => {
+      previous = earlier else panic("there has been a step")
+      normal_score(x - previous, 1.0) + if age == 0 { normal_score(3.0 - x, 1.0) } else { 0.0 }
+    },
+  )
+
+  expect report.taken > report.tried / 2
+  expect filter.mean(x => x).is_near(mean, 0.06) and filter.variance(x => x).is_near(variance, 0.1)
+}
+
+test "a refreshed constant takes its late readings at age 0, and its fit includes them" {
+  var rng = random.new(1)
+  var filter = Filter.new(List.filled_by(10_000, _ => rng.normal())), readings = List<F64>()
+  for reading in [1.0, 2.0, 1.0] {
+    _ = filter.weigh_late(age: 0, x => normal_score(reading - x, 1.0))
+    readings.push(reading)
+    _ = filter.predict(edit rng, (x, _) => x)
+    _ = filter.refresh(
+      edit rng,
+      10,
+      (x, edit noise) => Candidate { state: wander(x, edit noise) },
+      (x, _) => normal_score(x, 1.0) + math.sum_of(readings, seen => normal_score(seen - x, 1.0)),
+    )
+  }
+
+  _ = filter.weigh_late(age: 0, x => normal_score(2.0 - x, 1.0))
+  expect filter.mean(x => x).is_near(1.2, 0.03) and filter.variance(x => x).is_near(0.2, 0.02)
+}
