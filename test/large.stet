@@ -1,5 +1,5 @@
-// Runs a very wide filter and a very long one with each scheme, refreshes them, and prints how long
-// they take.
+// Runs a very wide filter and a very long one with each scheme, refreshes them, gives them late
+// readings, and prints how long they take.
 
 import particles { Candidate, Filter, Options, Scheme, normal_score }
 import random
@@ -37,6 +37,12 @@ fn refresh(edit filter: Filter<F64>, times: Size, rounds: Size) {
   Console.print("  {times} refreshes of {rounds} rounds: {Clock.monotonic() - start}")
 }
 
+fn weigh_late(edit filter: Filter<F64>, times: Size, age: Size) {
+  start = Clock.monotonic()
+  for _ in 0..times { _ = filter.weigh_late(age, x => normal_score(x, 1.0)) }
+  Console.print("  {times} readings of age {age}: {Clock.monotonic() - start}")
+}
+
 fn check(holds: Bool, problem: Str) {
   if not holds { fail WrongResult { problem } }
 }
@@ -49,6 +55,8 @@ fn main() {
     check(wide.variance(x => x).is_near(8.0 / 13.0, 0.005), "the variance is off")
     refresh(edit wide, 2, 5)
     check(wide.variance(x => x).is_near(8.0 / 13.0, 0.005), "refreshing bent the variance")
+    weigh_late(edit wide, times: 1, age: 1)
+    check(wide.variance(x => x).is_near(11.0 / 19.0, 0.005), "a late reading's variance is off")
 
     var long = track(scheme, 10, 200_000)
     check(long.path(0).size == 200_001, "a path is cut short")
@@ -56,5 +64,9 @@ fn main() {
     refresh(edit long, 200_000, 2)
     check(long.path(0).size == 200_001, "refreshing changed a path's length")
     check(long.stored_states() < 410_000, "replaced states piled up")
+
+    // If a recent reading cost as much as a whole path, these would visit 400 billion states.
+    weigh_late(edit long, times: 200_000, age: 5)
+    weigh_late(edit long, times: 1, age: 200_000)
   }
 }
