@@ -62,7 +62,13 @@ pub fn FamilyTree.earlier_state(self, guess: Size, age: Size) -> read State? {
   // An ancestor that's beyond the depth stays linked until it's pruned, but isn't on the path.
   if age > @depth { return none }
   var at = @tips[guess]
-  for _ in 0..age { at = try @nodes[at].parent }
+  for back in 0..age {
+    invariant at < @nodes.size and back < path.size
+    invariant identical(lineage(@nodes, at, @depth - back), path[..path.size - back])
+
+    at = try @nodes[at].parent
+  }
+
   @nodes[at].state
 }
 

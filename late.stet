@@ -20,8 +20,27 @@ pub fn Filter.weigh_late<State: Owned, E>(
   age: Size,
   score: fn(State) -> F64 fails E,
 ) -> F64 fails TooOld | Rejection | E {
+  spec before = old self
+
+  claim if fails { identical(self, before) }
+  claim identical(@tree, before.tree) and identical(@options, before.options)
+  claim if succeeds { identical(@total_surprise, before.total_surprise + result) }
+
+  // The weights get one update, from the scores of the states at that age.
+  claim if succeeds {
+    any scores: List<F64> {
+      scores.size == @size()
+        and before.are_late_scores(scores, age, score)
+        and before.weights.updated(scores) returns update
+        and identical(@weights, update.weights)
+        and identical(result, update.surprise)
+    }
+  }
+
   var scores = List<F64>()
   for guess in 0..@size() {
+    invariant scores.size == guess and @are_late_scores(scores, age, score)
+
     // A ruled-out guess's path has stopped growing. Any other has one state for each step.
     if @weights.is_alive(guess) {
       state = @tree.earlier_state(guess, age) else fail TooOld {}
@@ -37,4 +56,29 @@ pub fn Filter.weigh_late<State: Owned, E>(
   @weights = take update.weights
   @total_surprise += update.surprise
   update.surprise
+}
+
+// The state that's `age` places from the end of a guess's path.
+internal spec fn Filter.ancestor(self, guess: Int, age: Size) -> State? {
+  require 0 <= guess < @size()
+
+  @line(guess).get(@line(guess).size - 1 - age)
+}
+
+// Whether each of these is the score of its guess's ancestor, or impossible for a ruled-out guess.
+spec fn Filter.are_late_scores<State: Owned, E>(
+  self,
+  scores: [F64],
+  age: Size,
+  score: fn(State) -> F64 fails E,
+) -> Bool {
+  require scores.size <= @size()
+
+  every guess, given in scores {
+    if @weights()[guess] == 0.0 {
+      given == impossible
+    } else {
+      @ancestor(guess, age) is some(state) and score(state) returns due and identical(given, due)
+    }
+  }
 }

@@ -1,9 +1,9 @@
 // Laws about which readings a step accepts, where it moves the guesses, and which random numbers it
-// uses, and about when a refresh succeeds. This file is only here for its proofs, and the package's
-// users can't import it.
+// uses, and about when a refresh or a late reading succeeds. This file is only here for its proofs,
+// and the package's users can't import it.
 
 import random { Rng }
-import ./particles { Candidate, Filter, RefreshReport, Report, impossible }
+import ./particles { Candidate, Filter, RefreshReport, Report, TooOld, impossible }
 
 // Makes a step with any moves at all, in which each state has the score that the list gives it.
 pub fn step_with_scores(edit filter: Filter<u8>, edit rng: Rng, scores: [F64; 256]) -> Report {
@@ -114,6 +114,47 @@ pub fn refresh_with_fits(
   )
 }
 
+// Takes in a late reading, in which each state has the score that the list gives it.
+pub fn weigh_late_with_scores(edit filter: Filter<u8>, age: Size, scores: [F64; 256]) -> F64 {
+  spec before = old filter
+
+  // No path changes, and no guess that's ruled out comes back.
+  claim every guess in 0..filter.size() {
+    filter.line(guess) == before.line(guess)
+      and (before.weights()[guess] != 0.0 or filter.weights()[guess] == 0.0)
+  }
+
+  // Only the paths of guesses with weight decide whether it's too old.
+  claim (fails TooOld)
+    == any guess, weight in before.weights() { weight != 0.0 and age >= before.line(guess).size }
+
+  // Unless it's too old or a score is bad, it's accepted if it fits even one guess's ancestor.
+  claim if scores.all(score => score < F64.infinity()) {
+    succeeds or fails TooOld or fails :ruled_out
+  }
+
+  claim if fails :ruled_out {
+    every guess, weight in before.weights() {
+      weight == 0.0 or (before.ancestor(guess, age) is some(state) and scores[state] == impossible)
+    }
+  }
+
+  // An accepted reading has no bad score. It leaves some guess with weight, and takes it from just
+  // those whose ancestors it rules out.
+  claim if succeeds { filter.weights().any(weight => weight != 0.0) }
+  claim if succeeds {
+    every guess, weight in before.weights() {
+      if weight != 0.0 {
+        before.ancestor(guess, age) is some(state)
+          and scores[state] < F64.infinity()
+          and (filter.weights()[guess] == 0.0) == (scores[state] == impossible)
+      }
+    }
+  }
+
+  filter.weigh_late(age, state => scores[state])
+}
+
 pub data Stuck {}
 
 // A generic claim is only proved for the closures that it's given, so this gives some that can
@@ -130,6 +171,10 @@ pub fn refresh_with_failures(edit filter: Filter<Int>, edit rng: Rng, rounds: Si
     (state, edit noise) => Candidate { state: move_or_fail(state, edit noise) },
     (state, _) => if state == 0 { fail Stuck {} } else { 0.0 },
   )
+}
+
+pub fn weigh_late_with_failures(edit filter: Filter<Int>, age: Size) {
+  _ = filter.weigh_late(age, state => if state == 0 { fail Stuck {} } else { 0.0 })
 }
 
 fn move_or_fail(state: Int, edit rng: Rng) -> Int {
