@@ -79,6 +79,7 @@ pub type Filter<State: Owned> {
 }
   claim @tree.size() >= 1 and @weights.shares.size == @tree.size()
   claim @tree.depth == remembered_steps(@options.history)
+  claim are_in_step(@tree, @weights.shares)
   claim every pub method { @size() == (old self).size() }
 
 // Returns a filter whose guesses have equal weights.
@@ -217,6 +218,16 @@ pub fn Filter.step<State: Owned, E>(
   @tree.grow(children)
   @tree.prune_if_due()
   @total_surprise += update.surprise
+
+  // Each guess with weight extends the path of one that had weight, so they stay in step.
+  prove every guess, origin in parents {
+    if @weights.shares[guess] != 0.0 {
+      origin is some(parent)
+        and before.weights.shares[parent] != 0.0
+        and @tree.line(guess).size == min(before.tree.line(parent).size, @tree.depth) + 1
+    }
+  }
+
   Report { surprise: update.surprise, resampled, parents }
 }
 
@@ -288,6 +299,15 @@ pub spec fn Filter.line_of_child(self, parent: Int, child: State) -> [State] {
 // No list can be longer than the largest Size, so `whole` never cuts a path.
 spec fn remembered_steps(history: History) -> Int {
   if history is :last_steps(steps) { steps } else { Size.largest() }
+}
+
+// Whether the guesses with weight have equally long paths, so that an age means one moment to all.
+spec fn are_in_step<State: Owned>(tree: FamilyTree<State>, shares: [F64]) -> Bool {
+  shares.size == tree.size() and every a in 0..shares.size {
+    every b in 0..shares.size {
+      if shares[a] != 0.0 and shares[b] != 0.0 { tree.line(a).size == tree.line(b).size }
+    }
+  }
 }
 
 // When resampling is due. This is kept apart from `needs_resampling`, which it checks.

@@ -99,9 +99,7 @@ pub fn Filter.refresh<State: Owned, E>(
       candidate = propose(state, edit rng)
       candidate_fit = fit(candidate.state, earlier)
       tried += 1
-      if rng.chance(weights.chance_of_taking(fits[guess], candidate_fit, candidate.correction)) {
-        prove candidate_fit.is_finite()
-
+      if should_take(edit rng, fits[guess], candidate_fit, candidate.correction) {
         moved[guess] = take candidate.state
         fits[guess] = candidate_fit
         taken += 1
@@ -114,6 +112,13 @@ pub fn Filter.refresh<State: Owned, E>(
   @tree.revise(parents, moved)
   @tree.prune_if_due()
   RefreshReport { resampled, parents, tried, taken }
+}
+
+// Draws whether a guess takes its candidate.
+fn should_take(edit rng: Rng, own_fit: F64, candidate_fit: F64, correction: F64) -> Bool {
+  claim if succeeds and result { candidate_fit.is_finite() }
+
+  rng.chance(weights.chance_of_taking(own_fit, candidate_fit, correction))
 }
 
 // Whether the report says truly where each guess came from. Either it has the path of a guess that
