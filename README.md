@@ -1,5 +1,5 @@
 # particles
-A particle filter for any type of state, as a Stet package. It tracks something hidden with a fixed number of weighted guesses, so several quite different explanations of noisy readings can stay alive at once. It resamples only when a few guesses dominate, can spread the copies out again, and keeps a pruned family tree of their histories.
+A particle filter for any type of state, as a Stet package. It tracks something hidden with a fixed number of weighted guesses, so several quite different explanations of noisy readings can stay alive at once. It resamples only when a few guesses dominate, can spread the copies out again, and keeps a pruned family tree of their histories, so it can take in readings that arrive late.
 
 Add it to a program with `stet add PATH/TO/THIS/FOLDER local/particles`.
 
@@ -66,10 +66,43 @@ A refresh first resamples, if that's due. In each round, each guess with weight 
 
 **A fit has to include everything that makes the state more or less probable,** as a logarithm. The guesses drift toward whatever fit you give, so they forget what it leaves out.
 - For a constant, add the score of the starting belief and those of *all* the readings so far, and ignore the earlier state.
-- For a state that moves, add the score of the move from the earlier state and that of the latest step's reading, if it had one. In the first example that's `normal_score(position - previous - 1.0, 0.3) + normal_score(reading - position, 0.5)`, where `earlier is some(previous)`.
+- For a state that moves, add the score of the move from the earlier state and those of the latest step's readings, including any that came late. In the first example that's `normal_score(position - previous - 1.0, 0.3) + normal_score(reading - position, 0.5)`, where `earlier is some(previous)`.
 - The earlier state is a `read State?`. It's none before the first step, when the fit is just the starting belief. It's always none with `:last_steps(0)`, so keep at least one step if your fit needs it.
 
 **A lopsided proposal needs a `correction`** in its `Candidate`: the logarithm of the chance of proposing the way back over that of the way there. It's 0 if you leave it out. To tune a proposal, look at the report. If hardly any of the candidates `tried` are `taken`, make smaller moves, and if nearly all are, make larger ones. When a sharp reading leaves just one guess, the filter's own spread is next to 0, so size the moves by the sensor's noise instead.
+
+## Late readings
+`weigh_late` takes a reading's age, which is how many steps ago it was taken, and a score. Each guess is scored on the state that it descends from at that time. Only the weights and `total_surprise` change, and the next step or refresh decides whether to resample.
+
+```stet
+import local/particles { Filter, normal_score }
+import random { Rng }
+
+fn wander(position: F64, edit rng: Rng) -> F64 { position + rng.normal() }
+
+fn main() {
+  var rng = random.new(1), filter = Filter.new(List.filled(100_000, 0.0))
+  for _ in 0..2 { _ = filter.predict(edit rng, wander) }
+  _ = filter.step(edit rng, wander, position => normal_score(3.0 - position, 1.0))
+  _ = filter.predict(edit rng, wander)
+
+  // A reading of -1 turns up. It belongs to the first of those four steps.
+  surprise = filter.weigh_late(age: 3, position => normal_score(-1.0 - position, 1.0))
+  mean = filter.mean(position => position)
+  Console.print("near {mean.to_fixed(1)}, surprise {surprise.to_fixed(1)}")  // near 2.0, surprise 2.1
+}
+```
+
+**Each `step` or `predict` that succeeded counts toward the age,** and nothing else does. Age 0 means the current states, so it also takes a second reading with no move. An age equal to the number of steps means the starting guesses.
+
+**A reading from before the start fails with `TooOld`.** So does one whose age is above n with `:last_steps(n)`, so keep as many steps as your longest delay. To drop such a reading, import that name and write `catch TooOld(_) { … }`. The other failures are a step's, and any failure leaves the filter unchanged.
+
+**A refresh's fit has to include a late reading if it's a reading of the state that the refresh moves.**
+- For a state that moves, include those that were taken at the latest step: the ones that you've passed with age 0 since then. Leave out the older ones. They scored an ancestor, which a refresh never moves, so their effect stays.
+- For a constant, include them all. Also pass them with age 0, however late they are. A refresh leaves the old value in a guess's ancestors, so any other age could score a value that the guess has given up, and make the estimate wrong.
+- A constant that's part of a moving state has the same trouble, and age 0 can't cure it. Don't let a refresh move a constant that an older reading's score will depend on.
+
+Resampling leaves fewer different ancestors the further back you look, so a very late reading needs more guesses. Once the paths have merged, it changes no weight.
 
 ## Calls
 | Call | What it does |
@@ -78,6 +111,7 @@ A refresh first resamples, if that's due. In each round, each guess with weight 
 | `step(edit rng, advance, score)` | Resamples if that's due, advances the guesses and reweights them. It reports the reading's `surprise` (-ln of its predicted likelihood), whether it `resampled`, and the guesses' `parents`. |
 | `predict(edit rng, advance)` | Makes a step that has no reading. |
 | `refresh(edit rng, rounds, propose, fit)` | Resamples if that's due, and moves the guesses without changing the belief. It reports whether it `resampled`, the guesses' `parents`, and how many candidates were `tried` and `taken`. |
+| `weigh_late(age, score)` | Reweights the guesses by a reading that was taken `age` steps ago, and returns its surprise. |
 | `mean(f)`, `variance(f)`, `quantile(fraction, f)`, `probability(test)` | Return weighted estimates. |
 | `size()`, `state(guess)`, `weights()`, `heaviest()` | Read the guesses, which are numbered from 0. |
 | `path(guess)` | Returns the states that led to a guess, oldest first. Only this call needs states that can be copied. |
@@ -93,7 +127,7 @@ A refresh first resamples, if that's due. In each round, each guess with weight 
 
 Paths merge only by resampling, so with `:whole` and readings that never call for it, every state is kept.
 
-With an F64 as the state, a step that resamples takes about 50 to 100 ns for each guess. Residual resampling of a million guesses takes about 300 ns each. A refresh takes about 30 ns for each candidate, on top of any resampling.
+With an F64 as the state, a step that resamples takes about 50 to 100 ns for each guess. Residual resampling of a million guesses takes about 300 ns each. A refresh takes about 30 ns for each candidate, on top of any resampling. A late reading takes about 10 ns for each guess, and up to about 3 ns more for each step of its age, however long the run is.
 
 ## What's proved
 The prover checks the generic code with integer states, and the moves and scores in proved.stet. The proofs don't rule out a panic, which is left to the tests. "A step" means both `step` and `predict`.
@@ -110,6 +144,10 @@ The prover checks the generic code with integer states, and the moves and scores
 - A refresh that resamples leaves equal weights, and any other leaves the weights exactly as they were. Neither changes `total_surprise`.
 - After a refresh, a guess's path is its parent's in all but the last state, and a ruled-out guess's path is as it was. No more last states have changed than the report's `taken`, and none to a state whose fit is impossible. Which candidates are taken, and that the belief isn't bent, are only tested.
 - A refresh's `tried` is the rounds times the guesses that have weight. If your functions don't fail, it succeeds when no fit or correction is NaN or +infinity, and its only failure is `:bad_score`. That a bad one always fails it is only tested.
+- A late reading changes no state and no path, and one that fails leaves the filter as it was.
+- It updates the weights exactly once, by the same code as a step, with the score of the state that's `age` places from the end of each guess's path. It returns that update's surprise, and adds it to `total_surprise`. That the sizes of the weights and the surprise follow Bayes' rule is only tested.
+- The guesses with weight always have equally long paths. A late reading fails with `TooOld` exactly when its age goes back beyond those paths, however short a ruled-out guess's is.
+- Otherwise, it's accepted if it fits the ancestor of even one guess with weight, unless a score is NaN or +infinity. Such a score is never accepted. It takes the weight from just the guesses whose ancestors it calls impossible, never from all of them, and revives none.
 - No guess outweighs `heaviest()`.
 
 ## What's only tested
@@ -121,10 +159,11 @@ The prover checks the generic code with integer states, and the moves and scores
 - Refreshes agree with a plain model on generated runs, including which states your functions are given. A ruled-out guess is never one of them.
 - The chance of taking a candidate agrees with an exact sum, for fits and corrections from the lowest F64 to the highest.
 - Guesses that follow the fit still follow it after a refresh, with or without resampling. Refreshing reaches the exact answers for a constant, a sharp sensor and a lopsided proposal.
-- Both examples on this page run as shown.
+- Late readings agree with a plain model on generated runs that mix them with steps and refreshes, including which states are scored and which failure is reported. They reach the exact answers for a random walk and for a constant, with the fits that this page advises.
+- The examples on this page run as shown.
 - The options' defaults are those in the table above.
 - Pruning waits until the tree has doubled, and leaves exactly the states that are on some path. The tree stays under twice the most that it has needed.
-- Huge, tiny and overflowing scores, a million guesses, 200,000 steps and 200,000 refreshes all work.
+- Huge, tiny and overflowing scores, a million guesses, 200,000 steps, 200,000 refreshes and 200,000 late readings all work.
 
 ## What's checked at run time
-A guess's number and the threshold's range are checked at run time, and a wrong one panics. Use `Fraction.of(x)` for a threshold that comes from outside.
+A guess's number, the threshold's range and that an age isn't negative are checked at run time, and a wrong one panics. Use `Fraction.of(x)` for a threshold that comes from outside, and `Size.of(n)` for an age.

@@ -14,6 +14,8 @@ awk '/^```/ { file = /stet/ ? "example" ++count ".stet" : ""; next } file { prin
 
 stet run example1.stet > wandering.txt
 stet run example2.stet > constant.txt
-cat wandering.txt constant.txt
+stet run example3.stet > late.txt
+cat wandering.txt constant.txt late.txt
 grep -q '^near 7.0, ' wandering.txt
 grep -qx '0.70 ± 0.03' constant.txt
+grep -qx 'near 2.0, surprise 2.1' late.txt
