@@ -102,7 +102,7 @@ fn main() {
 - For a constant, include them all. Also pass them with age 0, however late they are. A refresh leaves the old value in a guess's ancestors, so any other age could score a value that the guess has given up, and make the estimate wrong.
 - A constant that's part of a moving state has the same trouble, and age 0 can't cure it. Don't let a refresh move a constant that an older reading's score will depend on.
 
-Resampling leaves fewer different ancestors the further back you look, so a very late reading needs more guesses. Once the paths have merged, it changes no weight.
+Resampling leaves fewer different ancestors the further back you look, so a very late reading needs more guesses. If they all share one ancestor at that time, it changes no weight.
 
 ## Calls
 | Call | What it does |
