@@ -67,7 +67,7 @@ A refresh first resamples, if that's due. In each round, each guess with weight 
 **A fit has to include everything that makes the state more or less probable,** as a logarithm. The guesses drift toward whatever fit you give, so they forget what it leaves out.
 - For a constant, add the score of the starting belief and those of *all* the readings so far, and ignore the earlier state.
 - For a state that moves, add the score of the move from the earlier state and those of the latest step's readings, including any that came late. In the first example that's `normal_score(position - previous - 1.0, 0.3) + normal_score(reading - position, 0.5)`, where `earlier is some(previous)`.
-- The earlier state is a `read State?`. It's none before the first step, when the fit is just the starting belief. It's always none with `:last_steps(0)`, so keep at least one step if your fit needs it.
+- The earlier state is a `read State?`. It's none before the first step, when the fit is the score of the starting belief plus those of any readings that you've passed to `weigh_late`. It's always none with `:last_steps(0)`, so keep at least one step if your fit needs it.
 
 **A lopsided proposal needs a `correction`** in its `Candidate`: the logarithm of the chance of proposing the way back over that of the way there. It's 0 if you leave it out. To tune a proposal, look at the report. If hardly any of the candidates `tried` are `taken`, make smaller moves, and if nearly all are, make larger ones. When a sharp reading leaves just one guess, the filter's own spread is next to 0, so size the moves by the sensor's noise instead.
 
