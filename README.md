@@ -130,25 +130,44 @@ Paths merge only by resampling, so with `:whole` and readings that never call fo
 With an F64 as the state, a step that resamples takes about 50 to 100 ns for each guess. Residual resampling of a million guesses takes about 300 ns each. A refresh takes about 30 ns for each candidate, on top of any resampling. A late reading takes about 10 ns for each guess, and up to about 3 ns more for each step of its age, however long the run is.
 
 ## What's proved
-The prover checks the generic code with integer states, and the moves and scores in proved.stet. The proofs don't rule out a panic, which is left to the tests. "A step" means both `step` and `predict`.
-- A step never changes the number of guesses, and one that fails leaves the filter as it was.
+The prover checks the generic code with integer states, and the moves and scores in proved.stet. These gaps apply throughout:
+- **The arithmetic is only tested.** The proofs say which guesses a reading rules out. They don't cover the sizes of the other weights, the surprise or the effective size.
+- **Chances are only tested.** That includes whether each scheme draws as its name says, and is fair on average.
+- **A bad score** is a score, fit or correction that's NaN or +infinity. That a call succeeds, or fails with `:ruled_out`, is proved for functions that never fail and give no state a bad score. That a bad score does no harm if its guess is already ruled out is only tested.
+- **Panics** are left to the tests.
+
+**Every call**
+- The number of guesses never changes, and some guess always has weight.
+- A step, `predict`, refresh or late reading that fails leaves the filter as it was.
 - A guess with zero weight is never a parent. It keeps its zero weight and its path until resampling drops it.
-- A step resamples exactly when `effective_size()` is below the threshold. Working out the effective size is only tested.
-- A reading that rules out every state fails with `:ruled_out`. One that fits even one of the advanced guesses is accepted, unless a score is NaN or +infinity. Such a score is never accepted, and nothing else fails with `:bad_score`.
-- A reading takes the weight from just the guesses that it calls impossible, and never from all of them. `predict` rules no guess out. The sizes of the other weights are only tested.
-- A guess's path is its parent's path, cut to the length that the `history` option gives, and then its own state. Pruning changes no path.
-- A child's state is one that `advance` makes from its parent's state. Which random numbers `advance` gets is only tested.
-- Resampling rounds `weights()` down to multiples of 2^-62, and takes each guess's fair share from those. The number of times that a guess is in the report's `parents` is less than one from its fair share (systematic), less than two from it (stratified), or at least its whole part (residual).
-- Those numbers are the ones that the filter's `scheme` draws from the generator that you pass. If `advance` draws nothing, the step leaves your generator just where resampling did. The chances of a scheme's outcomes are only tested.
-- A refresh keeps a step's rules. The number of guesses stays the same, a guess with zero weight is never a parent, and a failure leaves the filter as it was. It resamples exactly when a step would, and gives each guess the same number of children.
-- A refresh that resamples leaves equal weights, and any other leaves the weights exactly as they were. Neither changes `total_surprise`.
-- After a refresh, a guess's path is its parent's in all but the last state, and a ruled-out guess's path is as it was. No more last states have changed than the report's `taken`, and none to a state whose fit is impossible. Which candidates are taken, and that the belief isn't bent, are only tested.
-- A refresh's `tried` is the rounds times the guesses that have weight. If your functions don't fail, it succeeds when no fit or correction is NaN or +infinity, and its only failure is `:bad_score`. That a bad one always fails it is only tested.
-- A late reading changes no state and no path, and one that fails leaves the filter as it was.
-- It updates the weights exactly once, by the same code as a step, with the score of the state that's `age` places from the end of each guess's path. It returns that update's surprise, and adds it to `total_surprise`. That the sizes of the weights and the surprise follow Bayes' rule is only tested.
-- The guesses with weight always have equally long paths. A late reading fails with `TooOld` exactly when its age goes back beyond those paths, however short a ruled-out guess's is.
-- Otherwise, it's accepted if it fits the ancestor of even one guess with weight, unless a score is NaN or +infinity. Such a score is never accepted. It takes the weight from just the guesses whose ancestors it calls impossible, never from all of them, and revives none.
 - No guess outweighs `heaviest()`.
+
+**Readings, on time or late**
+- A reading that rules out every guess fails with `:ruled_out`.
+- A reading that fits even one guess with weight is accepted, unless it's too old. For a step whose `advance` draws random numbers, that's only tested.
+- An accepted reading gave no guess a bad score, and takes all the weight from just the guesses that it calls impossible. `predict` rules no guess out.
+
+**Resampling**
+- A step, `predict` or refresh resamples exactly when `effective_size()` is below the threshold's fraction of the size.
+- A guess's fair share of children is its weight times the size, after the weights are rounded down to multiples of 2^-62. The number that it gets is less than one from that share (systematic), less than two from it (stratified), or at least its whole part (residual).
+- From the same generator, all three calls give each guess the same number of children.
+- If `advance` draws nothing, a step or `predict` leaves your generator where resampling left it.
+
+**Paths**
+- After a step or `predict`, a guess's path is its parent's path, cut to the length that the `history` option gives, and then its own state. Pruning changes no path.
+- That state is one that `advance` makes from its parent's. Which random numbers `advance` gets is only tested.
+- The guesses with weight always have equally long paths.
+
+**Refreshes**
+- If a refresh resamples, `weights()` are then equal. Otherwise they're exactly as they were. It never changes `total_surprise`.
+- A guess's path is then its parent's in all but the last state. No more last states have changed than the report's `taken`, and none to a state whose fit is impossible. That the new states are your candidates, which ones are taken, and that the belief isn't bent, are only tested.
+- `tried` is the rounds times the guesses that have weight after any resampling.
+- A refresh with no bad score succeeds. Apart from your own failures, its only one is `:bad_score`. That a bad score always fails it is only tested.
+
+**Late readings**
+- A late reading changes no state and no path.
+- It makes one update of the weights, from the score of the state that's `age` places before the last on each guess's path. It returns that update's surprise, and adds it to `total_surprise`. That the update counts each score exactly once is arithmetic, and so only tested.
+- It fails with `TooOld` exactly when its age goes back beyond the paths of the guesses with weight.
 
 ## What's only tested
 - Weights, estimates, surprise and paths agree with Bayes' rule on generated runs, with a Kalman filter, and with a sum over every history of a small hidden Markov model. Weights agree with exact sums for pairs of readings whose scores range from the lowest F64 to the highest. Guesses that all fall behind by 1e12 or more lose precision, as NOTES.md explains.
