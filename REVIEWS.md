@@ -37,3 +37,28 @@ I put slips into a scratch copy. `stet prove` caught a failed `predict` that cha
 - `:stratified` resamples systematically.
 
 From reading the claims: that a step accepts a reading which fits just one child is proved only for moves that draw no random numbers. No claim says that a step and a late reading share their update, or that a refreshed state came from `propose`.
+
+## 2027-01-07, at a650fea
+This review looked where the one above didn't. **It found one answer that the README rules out,** though NOTES.md allows it, and four more gaps. The first gap is likelier to hurt a user than the bug is.
+
+### The bug: a step refuses a reading that fits a guess with weight
+- **Input:** start with 10, 20, 30 and 40, the default options and `random.new(1)`. Make two steps whose `advance` is `(x, _) => x`. The first has likelihoods 0.97, 0.01, 0.01 and 0.01, so resampling is due. The second scores 40 as 0, and the rest as `impossible`.
+- **Right answer, by the README:** the second step succeeds, since 40 weighs 0.01 and `advance` draws nothing. "What's proved" says "A reading that fits even one guess with weight is accepted, unless it's too old."
+- **Seen:** it fails with `:ruled_out`, whose text is "the reading rules out every guess", while `weights()` still gives 40 its 0.01. Of the seeds 0 to 999, 966 fail with `:systematic`, 951 with `:stratified` and 971 with `:residual`. `weigh_late` with age 0 accepts the same reading.
+- **The two pages disagree.** NOTES.md says "If the step resampled, a light guess that was dropped can't save it", which is what I saw. The README's sentence dates from a650fea. Before that it said "one of the advanced guesses".
+
+### More gaps, for the owner to decide
+Each gives a wrong answer with no warning. The worst is first.
+1. **The default scheme can wipe out a whole explanation if the starting guesses come in a repeating order.** Start with `List.filled_by(100_000, i => i % 4)`, and never move them. Make a step with likelihood 0.7 for 0 and 0.1 for the rest, and then `predict`. The four probabilities should stay 0.7, 0.1, 0.1 and 0.1. With seed 1 they're 0.75, 0, 0 and 0.25, with an effective size of 100,000, and each of 100 seeds lost an explanation. If five readings that favor 1 by 0.7 to 0.1 come in place of the `predict`, its probability should be 0.999, and it's 0 for 69 of those seeds. With sorted or shuffled guesses, or either other scheme, the four probabilities were always within 0.004. I don't count it as a bug, since that's how systematic resampling is defined, and it's fair on average. But SPEC.md is about keeping several explanations alive, and no page mentions it. Should the README say to shuffle, or should the default change?
+2. **A model that keeps being ruled out can have the better `total_surprise`.** The README says that a better model has a lower total, and that you can `predict` after `:ruled_out`, as the demo does. But a refused reading costs nothing. Start with 10,000 guesses at 0, and read 1, 2, … 100, with likelihood 0.5 within 1 of the reading and none beyond. The right model, which adds 1 and normal noise of deviation 0.1, totals 70.2. One that adds 3 explains no reading, and totals 0. Should the README say that totals can only be compared if both filters accepted the same readings?
+3. **The README's fit "for a state that moves" forgets what's known about a constant inside that state, even with no late reading.** Start with 100,000 guesses at position 0, with standard normal speeds. Twenty steps add the speed and unit noise, and read 1, 2, … 20 with deviation 1. The speed is then 0.95 ± 0.22. After 10 rounds that move the speed by unit noise with that fit, it's 0.99 ± 1.24, which is vaguer than at the start. The right fit needs every move on the path, and it's given only the last. The README warns in general that guesses forget what a fit leaves out, but names such a constant only under late readings. Should it say so under refreshing too?
+4. **One wild reading swamps `total_surprise` for good.** Take a reading of 9.9e37, as a faulty sensor might send, and then 1,000 readings of 0, all with deviation 1. Guesses fixed at 0 and guesses fixed at 3 end with the same total, 4.9e75, though the first are better by 4,500. That's an F64's rounding, and the caller can add up the later surprises instead.
+
+### What I tried, and found right
+All of it ran in programs that add the package.
+- Fifteen types of state, among them Text, an empty record, Map, Box, Frozen, a recursive variant and nested optionals. Each made 7,200 mixed steps, refreshes and late readings beside a filter of Ints, with 2,059 failures among them. The weights, the paths, the states given to my functions, and copies made before each call all agreed. `stet build`, `stet run` and `stet run --js` printed the same.
+- The ticket's "same answers as today, as fast". Steps and refreshes with each scheme and three histories print the same numbers as at 59df1a5, in the same time (1.6 s).
+- With just 3 guesses, a `predict`, a step, a refresh and a late reading give the exact likelihood on average. Over a million runs it's within 0.07% for each scheme.
+- States of 800 KB cost little more than small ones in a late reading, a refresh or an estimate (20 ms against 15). With `:last_steps(5)`, 3 million calls, of which 864,000 failed, took no more memory than 30,000.
+- Medians and variances of a million equal, sorted, reversed, two-valued or widely spread values, with weights down to e^-1,000,000. None took over 55 ms, and each median agreed with `probability`.
+- Scores and proposals that use a port, a fit that counts its calls, measures that draw random numbers, filters in several tasks, the demo, and `stet release` of a program that uses the package.
