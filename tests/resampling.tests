@@ -140,3 +140,35 @@ test "resampling, each move and the caller all get their own numbers from the ca
 fn next_position(edit rng: Rng, numbers: [u64]) -> Int {
   numbers.find(rng.next()) else panic("this isn't the caller's generator")
 }
+
+// Makes a step with no move, whose reading favors one explanation by 0.7 to 0.1.
+fn favor(edit filter: Filter<Int>, edit rng: Rng, favorite: Int) {
+  _ = filter.step(edit rng, (x, _) => x, x => if x == favorite { 0.7.ln() } else { 0.1.ln() })
+}
+
+// Returns the guesses 0, 1, 2, 3, 0, 1 and so on, after a reading that favors 0 and a resampling.
+fn resampled_cycle(options: Options, edit rng: Rng) -> Filter<Int> {
+  var filter = Filter.new(List.filled_by(100_000, i => i % 4), options)
+  favor(edit filter, edit rng, 0)
+  expect filter.predict(edit rng, (x, _) => x).resampled
+  filter
+}
+
+test "by default, no explanation is lost from guesses in a repeating order" {
+  var rng = random.new(each(0..100))
+  var filter = resampled_cycle(Options {}, edit rng)
+  for explanation, chance in [0.7, 0.1, 0.1, 0.1] {
+    expect filter.probability(x => x == explanation).is_near(chance, 0.01)
+  }
+
+  for _ in 0..5 { favor(edit filter, edit rng, 1) }
+  expect filter.probability(x => x == 1) > 0.99
+}
+
+test "systematic resampling falls into step with a repeating order, as the README warns" {
+  var rng = random.new(1)
+  filter = resampled_cycle(Options { scheme: :systematic }, edit rng)
+  for explanation, chance in [0.75, 0.0, 0.0, 0.25] {
+    expect filter.probability(x => x == explanation) == chance
+  }
+}
