@@ -1,7 +1,7 @@
 // Checks resampling as a user sees it: from `weights()` before a step to the `parents` in its
 // report.
 
-import particles { Filter, Options, Scheme }
+import particles { Candidate, Filter, Options, Scheme }
 import random { Rng }
 
 // Returns a filter with weights in these proportions, whose next step will resample.
@@ -170,5 +170,41 @@ test "systematic resampling falls into step with a repeating order, as the READM
   filter = resampled_cycle(Options { scheme: :systematic }, edit rng)
   for explanation, chance in [0.75, 0.0, 0.0, 0.25] {
     expect filter.probability(x => x == explanation) == chance
+  }
+}
+
+type Explanation = Int where 0 <= it < 4
+type Period = Int where 2 <= it <= 12
+type Penalty = Int where 0 <= it <= 5
+type Order = repeating | sorted | shuffled
+
+test "by default, resampling keeps each explanation's probability, in any order" (
+  pattern: [Explanation; 12],
+  period: Period,
+  penalties: [Penalty; 4],
+  is_refresh: Bool,
+  seed: u16,
+) {
+  size = each(400, 10_000)
+  var rng = random.new(seed), guesses = List<Explanation>.filled_by(size, i => pattern[i % period])
+  match each(Order.all) {
+    :repeating => {}
+    :sorted => guesses.sort()
+    :shuffled => rng.shuffle(edit guesses)
+  }
+
+  var filter = Filter.new(guesses)
+  _ = filter.step(edit rng, (x, _) => x, x => -F64(penalties[x]))
+  chances = List.filled_by(4, explanation => filter.probability(x => x == explanation))
+  if is_refresh {
+    _ = filter.refresh(edit rng, 0, (x, _) => Candidate { state: x }, (_, _) => 0.0)
+  } else {
+    _ = filter.predict(edit rng, (x, _) => x)
+  }
+
+  // That's six standard errors of independent draws, or more.
+  noise = 3.0 / F64(size).sqrt()
+  for explanation, chance in chances {
+    expect filter.probability(x => x == explanation).is_near(chance, noise)
   }
 }
