@@ -16,6 +16,7 @@
 9. Apart from resampling that was due, a refresh changes only the last state of each guess that took a candidate: no weight, no path's length, no ancestor and no sibling. Nor does it change the total surprise.
 10. A late reading counts exactly once, against the moment when it was taken.
 11. A late reading changes no state and no path.
+12. With the default options, resampling keeps each explanation's probability, up to sampling noise that shrinks as I add guesses, in whatever order I list them.
 
 ## Other rules
 - The resampling that a reading calls for opens the next step or refresh, unless a late reading has evened the weights out again. Until then, estimates come from the weighted guesses.

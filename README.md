@@ -121,9 +121,11 @@ Resampling leaves fewer different ancestors the further back you look, so a very
 
 | Option | Default | Meaning |
 |-|-|-|
-| `scheme` | `:systematic` | Or `:stratified` or `:residual`. |
+| `scheme` | `:stratified` | Or `:systematic` or `:residual`. |
 | `threshold` | `0.5` | Resample when the effective size is below this fraction of the size. 0 means never. |
 | `history` | `:whole` | Memory grows by about one state a step, once old paths have merged. For a run that never ends, use `:last_steps(n)`. |
+
+**Systematic resampling is unsafe for guesses in a repeating order,** such as 0, 1, 2, 3, 0, 1, …. Its one random number picks the same guesses from every repeat, so it can wipe out a whole explanation, however many guesses you have. Probabilities of 0.7, 0.1, 0.1 and 0.1 can become 0.75, 0, 0 and 0.25. If you choose it, shuffle your starting guesses. The default is safe in any order.
 
 Paths merge only by resampling, so with `:whole` and readings that never call for it, every state is kept.
 
@@ -174,6 +176,7 @@ The prover checks the generic code with integer states, and the moves and scores
 - The mean and variance follow Bayes' rule for huge values, and for weights that are too small for an F64. Guesses that all agree have exactly that mean, and no variance.
 - A quantile agrees exactly with `probability`, even at a tie.
 - Every scheme is fair on average, from `weights()` to `parents`, and in a small case gives each of its outcomes as often as it should. For systematic and stratified, small cases are tried with every possible draw.
+- With the default options, resampling keeps each explanation's probability, up to noise that shrinks as you add guesses, whether they're repeating, sorted or shuffled.
 - Resampling and each call of `advance` get different numbers from your generator.
 - Refreshes agree with a plain model on generated runs, including which states your functions are given. A ruled-out guess is never one of them.
 - The chance of taking a candidate agrees with an exact sum, for fits and corrections from the lowest F64 to the highest.

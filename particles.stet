@@ -15,7 +15,8 @@ import ./weights { Weights }
 
 // How children are shared out when the guesses are resampled. All three schemes are fair on
 // average.
-// - `systematic` gives each guess its fair share, rounded up or down, from one random number.
+// - `systematic` gives each guess its fair share, rounded up or down, from one random number. It
+//   can wipe out a whole explanation if the guesses are in a repeating order.
 // - `stratified` draws a number for each child, and stays within two children of the fair share.
 // - `residual` gives each guess the whole part of its share, and draws the rest independently.
 pub type Scheme = resampling.Scheme
@@ -40,7 +41,7 @@ pub type Fraction = F64 where 0.0 <= it <= 1.0
 pub type History = whole | last_steps(Size)
 
 pub data Options {
-  scheme: Scheme = :systematic,
+  scheme: Scheme = :stratified,
 
   // Resampling happens when the effective size is below this fraction of the size. 0 means never.
   threshold: Fraction = 0.5,

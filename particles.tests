@@ -19,7 +19,7 @@ test "a filter needs a guess, and one is enough" {
 }
 
 test "the defaults are the ones in the README" {
-  documented = Options { scheme: :systematic, threshold: 0.5, history: :whole }
+  documented = Options { scheme: :stratified, threshold: 0.5, history: :whole }
   expect Options {} == documented and Filter<Int>.new([0]).options == documented
 }
 

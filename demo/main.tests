@@ -6,5 +6,5 @@ test "the demo survives a faulty sounding, and finds the boat" {
   output = stdout.out.utf8_lossy()
   expect code == 0 and output.count("no guess fits") == 1
   expect output.contains("The boat is at 32.8 ± 0.3 (really 33.0).")
-  expect output.contains("path starts at 3.0 (really 3.0).")
+  expect output.contains("path starts at 2.5 (really 3.0).")
 }

@@ -219,7 +219,7 @@ fn expected_path(trail: Trail, history: History) -> List<Trail> {
   }
 }
 
-// With the whole history, the peak depends on the draws. It's from 6,400 to 8,700 over 100 seeds,
+// With the whole history, the peak depends on the draws. It's from 6,200 to 9,300 over 100 seeds,
 // so a change in the draws can fail this test without a leak. The test above has the exact bound.
 test "a long run keeps few of the 200,000 states that it makes" {
   (history, limit) =
