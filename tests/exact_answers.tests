@@ -1,7 +1,7 @@
 // Compares the filter with problems whose answers can be worked out exactly.
 
 import math
-import particles { Candidate, Filter, Options, Scheme, impossible, normal_score }
+import particles { Candidate, Filter, History, Options, Scheme, impossible, normal_score }
 import random { Rng }
 
 test "it follows a Kalman filter on a noisy random walk" {
@@ -192,6 +192,35 @@ test "a refresh recovers the spread after a sharp reading" {
 }
 
 fn wander(x: F64, edit rng: Rng) -> F64 { x + rng.normal() }
+
+// Makes ten steps that each add 1 and unit noise, and then a refresh.
+fn drifted_and_refreshed(history: History) -> Filter<F64> {
+  var rng = random.new(1)
+  var filter = Filter.new(List.filled_by(100_000, _ => rng.normal()), Options { history })
+  for _ in 0..10 {
+    _ = filter.predict(edit rng, (x, edit noise) => wander(x + 1.0, edit noise))
+  }
+
+  _ = filter.refresh(
+    edit rng,
+    10,
+    (x, edit noise) => Candidate { state: wander(x, edit noise) },
+    (x, earlier) => normal_score(
+      if earlier is some(previous) { x - previous - 1.0 } else { x },
+      1.0,
+    ),
+  )
+
+  filter
+}
+
+test "a refresh with no history keeps the belief, and gives the same guesses as with some" {
+  filter = drifted_and_refreshed(:last_steps(0))
+  expect filter.mean(x => x).is_near(10.0, 0.1) and filter.variance(x => x).is_near(11.0, 0.3)
+
+  other = drifted_and_refreshed(each(History.last_steps(1), History.whole))
+  for guess in 0..filter.size() { expect filter.state(guess) == other.state(guess) }
+}
 
 // Dropping the late reading would give a mean of 2.25, and treating it as current 0.18.
 test "a reading that's three steps late gives the exact answer for a random walk" {

@@ -1,6 +1,6 @@
 // Small refreshes whose every result can be worked out by hand.
 
-import particles { Candidate, Filter, Options, RefreshReport, Scheme, impossible }
+import particles { Candidate, Filter, Options, RefreshReport, Scheme, TooOld, impossible }
 import random
 
 // Returns the guesses 10, 20, 30 and 40, after a step that adds 1 and has these likelihoods.
@@ -148,7 +148,7 @@ test "before the first step there's no earlier state" {
   expect filter.path(0) == [6] and filter.weights() == [1.0]
 }
 
-test "with a history of no steps there's no earlier state" {
+test "with a history of no steps, the fit still gets the earlier state" {
   var filter = stepped(only_second, Options { history: :last_steps(0) }), rng = random.new(1)
   var calls = 0
   _ = filter.refresh(
@@ -156,12 +156,36 @@ test "with a history of no steps there's no earlier state" {
     1,
     (x, _) => ever_further(x, edit calls),
     (_, earlier) => {
-      expect earlier is none
+      expect earlier is some(20)
       -1_000_000.0
     },
   )
 
   expect paths(filter).sorted() == [[121], [221], [321], [421]]
+}
+
+// Makes a refresh that replaces every state, and whose fit expects this earlier one.
+fn replace_with(edit filter: Filter<Int>, state: Int, expected_earlier: Int?) {
+  var rng = random.new(1)
+  _ = filter.refresh(
+    edit rng,
+    1,
+    (_, _) => Candidate { state },
+    (_, earlier) => {
+      expect earlier == expected_earlier
+      0.0
+    },
+  )
+}
+
+test "with a history of no steps, only the fit can see the earlier state" {
+  var filter = Filter<Int>.new([5], Options { history: :last_steps(0) }), rng = random.new(1)
+  replace_with(edit filter, 5, expected_earlier: none)
+  for _ in 0..2 { _ = filter.step(edit rng, (x, _) => x + 1, _ => 0.0) }
+  replace_with(edit filter, 107, expected_earlier: 6)
+  replace_with(edit filter, 207, expected_earlier: 6)
+  expect filter.path(0) == [207]
+  expect filter.weigh_late(age: 1, _ => 0.0) fails TooOld {}
 }
 
 test "a weight survives a refresh, however small it is and however badly its guess fits" {
