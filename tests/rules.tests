@@ -105,7 +105,7 @@ fn check_refresh(edit filter: Filter<Trail>, edit rng: Rng, plan: Refresh, first
       Candidate { state: relabeled(trail, first_label + proposed_from.size - 1) }
     },
     (trail, earlier) => {
-      path = expected_path(trail, before.options.history)
+      path = expected_path(trail, :whole)
       expect earlier == path.get(path.size - 2)
       attempt = trail[trail.size - 1] - first_label
       if attempt < 0 { return 0.0 }
@@ -216,6 +216,52 @@ fn expected_path(trail: Trail, history: History) -> List<Trail> {
   match history {
     :whole => whole
     :last_steps(steps) => copy whole.last_items(min(steps, whole.size) + 1)
+  }
+}
+
+// Makes a call whose outcome depends on every state and random number that it's given.
+fn make_call(edit filter: Filter<Int>, edit rng: Rng, step: Step) {
+  match step {
+    :weigh(reading) => _ = filter.step(edit rng, hop, x => quarters_score(reading, x))
+    :predict => _ = filter.predict(edit rng, hop)
+    :refresh(plan) => _ = filter.refresh(
+      edit rng,
+      plan.rounds,
+      (x, edit noise) => Candidate { state: hop(x, edit noise) },
+      (x, earlier) => if earlier is some(previous) { -F64((x + previous) % 3) } else { 0.0 },
+    )
+    :late(late) => _ = filter.weigh_late(late.age, x => quarters_score(late.reading, x))
+  }
+}
+
+fn hop(x: Int, edit rng: Rng) -> Int { x + rng.below(100) }
+
+fn quarters_score(reading: [Quarters; 6], x: Int) -> F64 { (F64(reading[x % 6]) / 4.0).ln() }
+
+test "how much history is kept changes no guess and no weight" (
+  size: Population,
+  scheme: Scheme,
+  threshold: Quarters,
+  seed: Seed,
+  steps: List<Step>,
+) {
+  kept = each(0, 1, 3)
+  options = Options { scheme, threshold: F64(threshold) / 4.0 }
+  guesses = List.filled_by(size, i => i)
+  var whole = Filter.new(guesses, options), whole_rng = random.new(seed)
+  var short = Filter.new(guesses, Options { ..options, history: :last_steps(kept) })
+  var short_rng = random.new(seed)
+  for step in steps {
+    // A reading that's too old for one filter is given to neither.
+    if step is :late(late) and late.age >= short.path(short.heaviest()).size { continue }
+    make_call(edit whole, edit whole_rng, step) catch :ruled_out {
+      expect make_call(edit short, edit short_rng, step) fails :ruled_out
+      continue
+    }
+
+    make_call(edit short, edit short_rng, step)
+    expect short.weights() == whole.weights() and short.total_surprise == whole.total_surprise
+    for guess in 0..size { expect short.state(guess) == whole.state(guess) }
   }
 }
 
