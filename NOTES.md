@@ -1,7 +1,6 @@
 # Notes
 
 ## Open questions
-- Should a late reading that's older than `:last_steps(n)` remembers have a failure of its own? The ticket only names ages that reach back before the start. For now, both fail with `TooOld`.
 - Should a late reading's score also be given the guess's current state? A refresh changes no ancestor (rule 9), so if it moves a constant, the older states keep the old value, and that's what a late reading scores. Age 0 avoids that for a state that's all constant. There's no such cure for a reading that depends on both a moving part and a refreshed constant. The README warns of it.
 
 ## Rules that must always hold
@@ -17,6 +16,7 @@
 10. A late reading counts exactly once, against the moment when it was taken.
 11. A late reading changes no state and no path.
 12. With the default options, resampling keeps each explanation's probability, up to sampling noise that shrinks as I add guesses, in whatever order I list them.
+13. How much history I keep never changes the guesses or the weights that a step or a refresh gives.
 
 ## Other rules
 - The resampling that a reading calls for opens the next step or refresh, unless a late reading has evened the weights out again. Until then, estimates come from the weighted guesses.
@@ -30,7 +30,7 @@
 - A refresh finishes each round, in the order of the guesses, before it starts the next.
 - A refresh asks for each guess's own fit once, in the first round, and for each candidate's once. With 0 rounds it calls neither function.
 - A bad fit or correction fails the refresh even if the candidate couldn't have been taken. So does a bad fit of a guess's own state.
-- With `:last_steps(n)`, an age above n is always too old, even if that state hasn't been pruned yet.
+- With `:last_steps(n)`, an age above n is always too old, even if that state hasn't been pruned yet, or is kept for a fit.
 - A late reading calls its score once for each guess with weight, in their order, even if several share the ancestor. One that's too old never calls it.
 - A late reading is judged against the guesses that have weight now. An ancestor whose line has died out can't save it.
 - Dead branches and replaced states are pruned in batches, whenever the tree has doubled, so an occasional step or refresh takes longer.

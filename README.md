@@ -67,7 +67,7 @@ A refresh first resamples, if that's due. In each round, each guess with weight 
 **A fit has to include everything that makes the state more or less probable,** as a logarithm. The guesses drift toward whatever fit you give, so they forget what it leaves out.
 - For a constant, add the score of the starting belief and those of *all* the readings so far, and ignore the earlier state.
 - For a state that moves, add the score of the move from the earlier state and those of the latest step's readings, including any that came late. In the first example that's `normal_score(position - previous - 1.0, 0.3) + normal_score(reading - position, 0.5)`, where `earlier is some(previous)`.
-- The earlier state is a `read State?`. It's none before the first step, when the fit is the score of the starting belief plus those of any readings that you've passed to `weigh_late`. It's always none with `:last_steps(0)`, so keep at least one step if your fit needs it.
+- The earlier state is a `read State?`. It's none before the first step, when the fit is the score of the starting belief plus those of any readings that you've passed to `weigh_late`. Once a step has been made, it's always the true earlier state, even with `:last_steps(0)`.
 
 **A lopsided proposal needs a `correction`** in its `Candidate`: the logarithm of the chance of proposing the way back over that of the way there. It's 0 if you leave it out. To tune a proposal, look at the report. If hardly any of the candidates `tried` are `taken`, make smaller moves, and if nearly all are, make larger ones. When a sharp reading leaves just one guess, the filter's own spread is next to 0, so size the moves by the sensor's noise instead.
 
@@ -127,7 +127,7 @@ Resampling leaves fewer different ancestors the further back you look, so a very
 
 **Systematic resampling is unsafe for guesses in a repeating order,** such as 0, 1, 2, 3, 0, 1, …. Its one random number picks the same guesses from every repeat, so it can wipe out a whole explanation, however many guesses you have. Probabilities of 0.7, 0.1, 0.1 and 0.1 can become 0.75, 0, 0 and 0.25. If you choose it, shuffle your starting guesses. The default is safe in any order.
 
-Paths merge only by resampling, so with `:whole` and readings that never call for it, every state is kept.
+Paths merge only by resampling, so with `:whole` and readings that never call for it, every state is kept. The history never changes the guesses or the weights that a step or a refresh gives. It only limits paths and late readings. `:last_steps(0)` stores as many states as `:last_steps(1)`, since a fit needs the earlier state.
 
 With an F64 as the state, a step that resamples takes about 50 to 100 ns for each guess. Residual resampling of a million guesses takes about 300 ns each. A refresh takes about 30 ns for each candidate, on top of any resampling. A late reading takes about 10 ns for each guess, and up to about 3 ns more for each step of its age, however long the run is.
 
@@ -179,12 +179,13 @@ The prover checks the generic code with integer states, and the moves and scores
 - With the default options, resampling keeps each explanation's probability, up to noise that shrinks as you add guesses, whether they're repeating, sorted or shuffled.
 - Resampling and each call of `advance` get different numbers from your generator.
 - Refreshes agree with a plain model on generated runs, including which states your functions are given. A ruled-out guess is never one of them.
+- Generated runs give the same guesses and weights with a short history as with the whole one.
 - The chance of taking a candidate agrees with an exact sum, for fits and corrections from the lowest F64 to the highest.
 - Guesses that follow the fit still follow it after a refresh, with or without resampling. Refreshing reaches the exact answers for a constant, a sharp sensor and a lopsided proposal.
 - Late readings agree with a plain model on generated runs that mix them with steps and refreshes, including which states are scored and which failure is reported. They reach the exact answers for a random walk and for a constant, with the fits that this page advises.
 - The examples on this page run as shown.
 - The options' defaults are those in the table above.
-- Pruning waits until the tree has doubled, and leaves exactly the states that are on some path. The tree stays under twice the most that it has needed.
+- Pruning waits until the tree has doubled, and leaves exactly the states that are on some path, or that a fit would be given. The tree stays under twice the most that it has needed.
 - Huge, tiny and overflowing scores, a million guesses, 200,000 steps, 200,000 refreshes and 200,000 late readings all work.
 
 ## What's checked at run time

@@ -1,5 +1,5 @@
 // The guesses' states, and the states that they came from. An ancestor is stored once, however many
-// guesses descend from it, and nodes that are on no guess's path are pruned.
+// guesses descend from it, and nodes that no guess needs are pruned.
 
 part proofs/family_tree
 
@@ -14,7 +14,7 @@ pub type FamilyTree<State: Owned> {
   // The node that holds each guess's latest state. After `revise`, several guesses can share one.
   tips: List<Size>,
 
-  // How many ancestors of each guess are remembered.
+  // How many ancestors are on a guess's path, at most. Its previous state is kept even if that's 0.
   pub readonly depth: Size,
 
   // How many nodes were left by the last pruning.
@@ -45,6 +45,15 @@ pub fn FamilyTree.state(self, guess: Size) -> read State {
   claim identical(some(result), @line(guess).last())
 
   @nodes[@tips[guess]].state
+}
+
+// Returns the state that a guess's latest one came after, whatever the depth. It's only none for a
+// guess that has never grown.
+pub fn FamilyTree.previous_state(self, guess: Size) -> read State? {
+  require guess < @size()
+
+  parent = try @nodes[@tips[guess]].parent
+  @nodes[parent].state
 }
 
 // Returns the state that's `age` places before the latest on a guess's path, if the path has one.
@@ -194,7 +203,7 @@ pub fn FamilyTree.prune_if_due(edit self) {
   if @nodes.size >= 2 * @pruned_size { @prune() }
 }
 
-// Removes every node that's on no guess's path.
+// Removes every node that's neither on a guess's path nor its previous state.
 fn FamilyTree.prune(edit self) {
   claim @size() == (old self).size() and @depth == old @depth
   claim every guess in 0..@size() { identical(@line(guess), (old self).line(guess)) }
@@ -211,14 +220,14 @@ fn FamilyTree.prune(edit self) {
   }
 }
 
-// For each node, returns how many states some path needs from there back, counting the node's own.
-// That's 0 if it's on no path.
+// For each node, returns how many states some guess needs from there back, counting the node's own.
+// That's 0 if it can be pruned.
 fn FamilyTree.needs(self) -> List<Int> {
   claim result.size == @nodes.size and are_passed_up(@nodes, result, 0)
-  claim every tip in @tips { result[tip] > @depth }
+  claim every tip in @tips { result[tip] > max(@depth, 1) }
 
   var needs = List.filled(@nodes.size, 0)
-  for tip in @tips { needs[tip] = @depth + 1 }
+  for tip in @tips { needs[tip] = max(@depth, 1) + 1 }
 
   for at, node in reverse @nodes {
     // Children come after their parents, so a node's need is final by the time that it's reached.

@@ -91,13 +91,15 @@ test "it agrees with a whole copy of each guess's path" (depth: Depth, steps: Li
     for guess, path in paths {
       remembered = path.last_items(depth + 1)
       expect tree.path(guess) == remembered
+      expect tree.previous_state(guess) == path.get(path.size - 2)
       for age in 0..=remembered.size {
         expect tree.earlier_state(guess, age) == remembered.get(remembered.size - 1 - age)
       }
     }
 
-    // No two states are equal, so this counts the nodes that are on a path.
-    needed = Set.of(paths.flat_map(path => copy path.last_items(depth + 1))).size
+    // No two states are equal, so this counts the nodes that are on a path, or are a previous
+    // state.
+    needed = Set.of(paths.flat_map(path => path.last_items(depth + 1) + path.last_items(2))).size
     most_needed = max(most_needed, needed)
     expect tree.stored_states() < 2 * most_needed
 

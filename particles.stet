@@ -37,7 +37,8 @@ pub fn normal_score(error: F64, deviation: F64) -> F64 {
 
 pub type Fraction = F64 where 0.0 <= it <= 1.0
 
-// How far back paths go. With `whole`, memory grows by about one state for each step.
+// How far back paths go. With `whole`, memory grows by about one state for each step. A refresh's
+// fit gets the earlier state even with `last_steps(0)`.
 pub type History = whole | last_steps(Size)
 
 pub data Options {

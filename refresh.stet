@@ -31,8 +31,9 @@ pub data RefreshReport {
 // chance min(1, exp(candidate's fit - own fit + correction)).
 //
 // `fit` returns the natural logarithm, up to a constant, of how probable a state is, given the
-// readings so far and the guess's past. Its second argument is the state before that one on the
-// guess's path, if the path has one. Neither function is called for a guess that's ruled out.
+// readings so far and the guess's past. Its second argument is the state that the latest step
+// advanced the guess from, whatever the history, or none before the first step. Neither function is
+// called for a guess that's ruled out.
 //
 // The only Rejection is `bad_score`. If the refresh fails, the filter is unchanged, though `rng`
 // has moved on.
@@ -62,7 +63,7 @@ pub fn Filter.refresh<State: Owned, E>(
   claim if succeeds {
     every guess, origin in result.parents {
       if origin is some(parent) and not identical(@state(guess), before.state(parent)) {
-        fit(@state(guess), before.tree.earlier_state(parent, age: 1)).is_finite()
+        fit(@state(guess), before.tree.previous_state(parent)).is_finite()
       }
     }
   }
@@ -93,7 +94,7 @@ pub fn Filter.refresh<State: Owned, E>(
 
       parent = origin else continue
       state = if moved[guess] is some(latest) { latest } else { @tree.state(parent) }
-      earlier = @tree.earlier_state(parent, age: 1)
+      earlier = @tree.previous_state(parent)
       if round == 0 { fits[guess] = fit(state, earlier) }
 
       candidate = propose(state, edit rng)

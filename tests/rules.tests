@@ -191,8 +191,11 @@ fn check_late(edit filter: Filter<Trail>, late: Late, steps_made: Int) {
 fn relabeled(trail: Trail, label: Int) -> Trail { trail[..trail.size - 1] + [label] }
 
 fn check_memory(filter: Filter<Trail>, edit most_needed: Int) {
-  // No trail is made twice, so this counts the states that are on a path.
-  paths = List.filled_by(filter.size(), guess => filter.path(guess))
+  // No trail is made twice, so this counts the states that are on a path, or that a fit needs.
+  paths = List.filled_by(filter.size(), guess => {
+    filter.path(guess) + expected_path(filter.state(guess), :last_steps(1))
+  })
+
   needed = Set.of(paths.flat_map(path => path)).size
   most_needed = max(most_needed, needed)
   expect needed <= filter.stored_states() < 2 * most_needed
@@ -269,7 +272,7 @@ test "how much history is kept changes no guess and no weight" (
 // so a change in the draws can fail this test without a leak. The test above has the exact bound.
 test "a long run keeps few of the 200,000 states that it makes" {
   (history, limit) =
-    each((History.whole, 8000), (History.last_steps(5), 1200), (History.last_steps(0), 100))
+    each((History.whole, 8000), (History.last_steps(5), 1200), (History.last_steps(0), 399))
 
   var filter = Filter.new(List.filled(100, 0.0), Options { history }), rng = random.new(3)
   for _ in 0..2000 {
