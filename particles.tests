@@ -375,3 +375,18 @@ test "a normal score is the logarithm of the normal density" {
   expect normal_score(-4.0, 2.0).exp().is_near(0.02699548325659403, 1e-12)
   expect normal_score(each(0.0, 1.0), each(0.0, -1.0, F64.nan())).is_nan()
 }
+
+test "a huge error is unlikely, but only an infinite one is impossible" {
+  expect normal_score(1.5e154, 1.0).is_near(-1.125e308, 1e293)
+  expect normal_score(each(1e200, -1e200), 1.0) == F64.min_value()
+  expect normal_score(1.0, 1e-200) == F64.min_value()
+  expect normal_score(F64.infinity(), 1.0) == impossible
+}
+
+test "a huge error rules no guess out" {
+  var filter = Filter<F64>.new([0.0, 1e200], Options { threshold: 0.0 }), rng = random.new(1)
+  _ = filter.step(edit rng, (x, _) => x, x => normal_score(0.0 - x, 1.0))
+  expect filter.weights()[1] > 0.0
+  _ = filter.step(edit rng, (x, _) => x, x => if x == 0.0 { impossible } else { 0.0 })
+  expect filter.weights() == [0.0, 1.0]
+}
