@@ -10,7 +10,7 @@
 4. A reading that rules out every guess is reported, and leaves my filter as it was. So does any other step, refresh or late reading that fails.
 5. Resampling is fair: on average, a guess gets as many children as its weight is worth.
 6. A guess's path is its true line of ancestors. Pruning never changes it, and neither dead branches nor replaced states pile up.
-7. Weights, estimates and surprise follow Bayes' rule, however small the likelihoods are. The one limit is that guesses which are all very far behind may blur, as stated below.
+7. Weights, estimates and surprise follow Bayes' rule, however small the likelihoods are. The limits are that guesses which are all very far behind may blur, as stated below, and that `normal_score` stops at the lowest F64.
 8. A refresh doesn't bend my belief: guesses that follow the fit beforehand still follow it afterwards.
 9. Apart from resampling that was due, a refresh changes only the last state of each guess that took a candidate: no weight, no path's length, no ancestor and no sibling. Nor does it change the total surprise.
 10. A late reading counts exactly once, against the moment when it was taken.

@@ -25,6 +25,8 @@ fn main() {
 
 **A score is a natural logarithm,** so pass `likelihood.ln()`, and `impossible` for a state that can't have given the reading. Add the scores of readings that arrive together.
 
+`normal_score(error, deviation)` is the score for normal noise. For a finite error and a finite, positive deviation, it's never `impossible`: it stops at the lowest F64, about -1.8e308, which is an error of about 1.9e154 deviations. Larger errors all get that same score. Your own sum of such scores can still overflow to `impossible`, so pass the extra readings to `weigh_late` with age 0 if they may be that far off.
+
 A step fails with `:ruled_out` if every guess is impossible, and with `:bad_score` if a score is NaN or +infinity. Your own functions' failures pass through. The filter is then unchanged, so you can try again, or call `predict` to move on without the reading.
 
 demo/main.stet does that as it finds a boat among sandbanks that look alike. Build it with `stet build demo/main.stet -o tmp/demo`, and run `tmp/demo`.
@@ -173,6 +175,7 @@ The prover checks the generic code with integer states, and the moves and scores
 
 ## What's only tested
 - Weights, estimates, surprise and paths agree with Bayes' rule on generated runs, with a Kalman filter, and with a sum over every history of a small hidden Markov model. Weights agree with exact sums for pairs of readings whose scores range from the lowest F64 to the highest. Guesses that all fall behind by 1e12 or more lose precision, as NOTES.md explains.
+- `normal_score` gives the true score, up to rounding, or the lowest F64, for finite errors and deviations of any size.
 - The mean and variance follow Bayes' rule for huge values, and for weights that are too small for an F64. Guesses that all agree have exactly that mean, and no variance.
 - A quantile agrees exactly with `probability`, even at a tie.
 - Every scheme is fair on average, from `weights()` to `parents`, and in a small case gives each of its outcomes as often as it should. For systematic and stratified, small cases are tried with every possible draw.
