@@ -273,3 +273,25 @@ test "a refreshed constant takes its late readings at age 0, and its fit include
   _ = filter.weigh_late(age: 0, x => normal_score(2.0 - x, 1.0))
   expect filter.mean(x => x).is_near(1.2, 0.03) and filter.variance(x => x).is_near(0.2, 0.02)
 }
+
+data Biased { position: F64, bias: F64 }
+
+fn nudge_bias(state: Biased, edit rng: Rng) -> Candidate<Biased> {
+  Candidate { state: Biased { ..state, bias: wander(state.bias, edit rng) } }
+}
+
+test "a late reading teaches a sensor's bias that a refresh has moved" {
+  var rng = random.new(1)
+  var filter =
+    Filter.new(List.filled_by(100_000, _ => Biased { position: 0.0, bias: rng.normal() }))
+  for _ in 0..2 {
+    _ = filter.predict(edit rng, (x, edit noise) => {
+      Biased { ..x, position: wander(x.position, edit noise) }
+    })
+  }
+
+  _ = filter.refresh(edit rng, 10, nudge_bias, (x, _) => normal_score(x.bias, 1.0))
+  surprise = filter.weigh_late(age: 1, past => normal_score(3.0 - past.position - past.bias, 1.0))
+  expect filter.mean(x => x.position).is_near(1.0, 0.05)
+  expect filter.mean(x => x.bias).is_near(1.0, 0.05) and surprise.is_near(2.968, 0.04)
+}
