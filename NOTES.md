@@ -1,7 +1,7 @@
 # Notes
 
 ## Open questions
-- Should a late reading's score also be given the guess's current state? A refresh changes no ancestor (rule 9), so if it moves a constant, the older states keep the old value, and that's what a late reading scores. Age 0 avoids that for a state that's all constant. There's no such cure for a reading that depends on both a moving part and a refreshed constant. The README warns of it.
+None.
 
 ## Rules that must always hold
 1. I always have exactly as many guesses as I started with.
@@ -17,6 +17,7 @@
 11. A late reading changes no state and no path.
 12. With the default options, resampling keeps each explanation's probability, up to sampling noise that shrinks as I add guesses, in whatever order I list them.
 13. How much history I keep never changes the guesses or the weights that a step or a refresh gives.
+14. A late score that gets two states gets them from the same guess's path: the one at that age, and the last.
 
 ## Other rules
 - The resampling that a reading calls for opens the next step or refresh, unless a late reading has evened the weights out again. Until then, estimates come from the weighted guesses.

@@ -30,6 +30,34 @@ pub fn Filter.weigh_late<State: Owned, E>(
   claim if succeeds {
     any scores: List<F64> {
       scores.size == @size()
+        and before.are_late_scores(scores, age, (state, _) => score(state))
+        and before.weights.updated(scores) returns update
+        and identical(@weights, update.weights)
+        and identical(result, update.surprise)
+    }
+  }
+
+  @weigh_late_with_current(age, (state, _) => score(state))
+}
+
+// Like `weigh_late`, but `score` is given two states from each guess's path: the one at that
+// age, and then the current one. Use it for a reading that depends on a constant which a refresh
+// may have moved, since the older states keep its old value.
+pub fn Filter.weigh_late_with_current<State: Owned, E>(
+  edit self,
+  age: Size,
+  score: fn(State, State) -> F64 fails E,
+) -> F64 fails TooOld | Rejection | E {
+  spec before = old self
+
+  claim if fails { identical(self, before) }
+  claim identical(@tree, before.tree) and identical(@options, before.options)
+  claim if succeeds { identical(@total_surprise, before.total_surprise + result) }
+
+  // The weights get one update, from the scores of each guess's two states.
+  claim if succeeds {
+    any scores: List<F64> {
+      scores.size == @size()
         and before.are_late_scores(scores, age, score)
         and before.weights.updated(scores) returns update
         and identical(@weights, update.weights)
@@ -44,7 +72,7 @@ pub fn Filter.weigh_late<State: Owned, E>(
     // A ruled-out guess's path has stopped growing. Any other has one state for each step.
     if @weights.is_alive(guess) {
       state = @tree.earlier_state(guess, age) else fail TooOld {}
-      scores.push(score(state))
+      scores.push(score(state, @tree.state(guess)))
     } else {
       scores.push(impossible)
     }
@@ -65,12 +93,13 @@ internal spec fn Filter.ancestor(self, guess: Int, age: Size) -> State? {
   @line(guess).get(@line(guess).size - 1 - age)
 }
 
-// Whether each of these is the score of its guess's ancestor, or impossible for a ruled-out guess.
+// Whether each of these is the score of its guess's ancestor and current state, or impossible for a
+// ruled-out guess.
 spec fn Filter.are_late_scores<State: Owned, E>(
   self,
   scores: [F64],
   age: Size,
-  score: fn(State) -> F64 fails E,
+  score: fn(State, State) -> F64 fails E,
 ) -> Bool {
   require scores.size <= @size()
 
@@ -78,7 +107,9 @@ spec fn Filter.are_late_scores<State: Owned, E>(
     if @weights()[guess] == 0.0 {
       given == impossible
     } else {
-      @ancestor(guess, age) is some(state) and score(state) returns due and identical(given, due)
+      @ancestor(guess, age) is some(state)
+        and score(state, @state(guess)) returns due
+        and identical(given, due)
     }
   }
 }

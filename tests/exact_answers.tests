@@ -291,7 +291,10 @@ test "a late reading teaches a sensor's bias that a refresh has moved" {
   }
 
   _ = filter.refresh(edit rng, 10, nudge_bias, (x, _) => normal_score(x.bias, 1.0))
-  surprise = filter.weigh_late(age: 1, past => normal_score(3.0 - past.position - past.bias, 1.0))
+  surprise = filter.weigh_late_with_current(age: 1, (past, current) => {
+    normal_score(3.0 - past.position - current.bias, 1.0)
+  })
+
   expect filter.mean(x => x.position).is_near(1.0, 0.05)
   expect filter.mean(x => x.bias).is_near(1.0, 0.05) and surprise.is_near(2.968, 0.04)
 }

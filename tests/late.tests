@@ -142,6 +142,43 @@ test "a late reading lets a guess catch up from a weight that's too small for an
   expect_weights(filter, [0.125, 0.125, 0.25, 0.5])
 }
 
+// Returns three guesses, of which the last is ruled out and the others have been refreshed.
+fn refreshed() -> Filter<Int> {
+  var filter = Filter<Int>.new([10, 20, 30]), rng = random.new(1)
+  _ = filter.step(edit rng, (x, _) => x + 1, x => by_tens(x, [1.0, 1.0, 0.0]))
+  add_one(edit filter)
+  _ = filter.refresh(edit rng, 1, (x, _) => Candidate { state: x + 100 }, (_, _) => 0.0)
+  filter
+}
+
+test "a score of two states gets the one at that age, and the last of the same path" {
+  (age, expected) =
+    each((0, [(112, 112), (122, 122)]), (1, [(11, 112), (21, 122)]), (2, [(10, 112), (20, 122)]))
+
+  var filter = refreshed(), seen = List<(Int, Int)>()
+  surprise = filter.weigh_late_with_current(age, (past, current) => {
+    seen.push((past, current))
+    by_tens(current - 100, [0.75, 0.25])
+  })
+
+  expect seen == expected and surprise.is_near(2.0.ln(), 1e-12)
+  expect_weights(filter, [0.75, 0.25, 0.0])
+  expect paths(filter) == [[10, 11, 112], [20, 21, 122], [30, 31]]
+}
+
+test "a score of two states has the same failures, and they change nothing" {
+  var filter = refreshed()
+  bad = each(F64.nan(), F64.infinity())
+  expect filter.weigh_late_with_current(3, (_, _) => fail OffTheMap {}) fails TooOld {}
+  expect filter.weigh_late_with_current(1, (_, _) => impossible) fails :ruled_out
+  expect filter.weigh_late_with_current(1, (x, _) => by_tens(x, [0.5, bad])) fails :bad_score
+  expect filter.weigh_late_with_current(1, (x, _) => {
+    if x == 21 { fail OffTheMap {} } else { 1.0 }
+  }) fails OffTheMap {}
+
+  expect filter == refreshed()
+}
+
 test "a state that's itself none is scored like any other" {
   var filter = Filter<Int?>.new([none, 1]), rng = random.new(1)
   _ = filter.predict(edit rng, (_, _) => 2)
@@ -156,4 +193,13 @@ test "a state that can't be copied can be scored late" {
   _ = filter.predict(edit rng, (token, _) => Token { number: token.number + 1 })
   _ = filter.weigh_late(age: 1, token => if token.number == 1 { 0.0 } else { impossible })
   expect filter.weights() == [0.0, 1.0, 0.0]
+}
+
+test "a score of two states needs no copy, even when they're the same state" {
+  var filter = Filter<Token>.new([Token { number: 5 }]), rng = random.new(1)
+  _ = filter.predict(edit rng, (token, _) => Token { number: token.number + 1 })
+  (age, expected) = each((0, 66.0), (1, 56.0))
+  surprise =
+    filter.weigh_late_with_current(age, (past, current) => -F64(10 * past.number + current.number))
+  expect surprise == expected
 }

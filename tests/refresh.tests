@@ -186,6 +186,7 @@ test "with a history of no steps, only the fit can see the earlier state" {
   replace_with(edit filter, 207, expected_earlier: 6)
   expect filter.path(0) == [207]
   expect filter.weigh_late(age: 1, _ => 0.0) fails TooOld {}
+  expect filter.weigh_late_with_current(age: 1, (_, _) => 0.0) fails TooOld {}
 }
 
 test "a weight survives a refresh, however small it is and however badly its guess fits" {
