@@ -22,7 +22,7 @@ type Rounds = Int where 0 <= it <= 3
 type Attempt = Int where 0 <= it < 18
 
 // A state's likelihood is picked from `reading` by the last entry of its trail.
-data Late { age: Age, reading: [Quarters; 6] }
+data Late { age: Age, reading: [Quarters; 6], takes_current: Bool }
 
 type Age = Int where 0 <= it <= 5
 
@@ -155,36 +155,50 @@ fn check_refresh(edit filter: Filter<Trail>, edit rng: Rng, plan: Refresh, first
 fn check_late(edit filter: Filter<Trail>, late: Late, steps_made: Int) {
   before = copy filter
   taken_at = steps_made - late.age
+  var given = List<Trail>()
   if taken_at < 0 or (before.options.history is :last_steps(kept) and late.age > kept) {
-    expect filter.weigh_late(late.age, _ => panic("nothing is scored")) fails TooOld {}
-    expect filter == before
+    expect weigh_late(edit filter, late, edit given) fails TooOld {}
+    expect filter == before and given.is_empty()
     return
   }
 
-  var ancestors = List<Trail>(), joint = List.filled(before.size(), 0.0)
+  var due = List<Trail>(), joint = List.filled(before.size(), 0.0)
   for guess, weight in before.weights() {
     if weight == 0.0 { continue }
     ancestor = copy before.state(guess)[..taken_at + 1]
     joint[guess] = weight * likelihood(ancestor, :late(late))
-    ancestors.push(ancestor)
+    due.push(ancestor)
+    if late.takes_current { due.push(before.state(guess)) }
   }
 
   evidence = math.sum(joint)
-  var scored = List<Trail>()
-  surprise = filter.weigh_late(late.age, trail => {
-    scored.push(trail)
-    likelihood(trail, :late(late)).ln()
-  }) catch :ruled_out {
+  surprise = weigh_late(edit filter, late, edit given) catch :ruled_out {
     expect evidence == 0.0 and filter == before
     return
   }
 
-  expect scored == ancestors and surprise.is_near(-evidence.ln(), 1e-9)
+  expect given == due and surprise.is_near(-evidence.ln(), 1e-9)
   expect filter.total_surprise == before.total_surprise + surprise
   expect filter.size() == before.size() and filter.stored_states() == before.stored_states()
   for guess, weight in filter.weights() {
     expect weight.is_near(joint[guess] / evidence, 1e-9)
     expect filter.path(guess) == before.path(guess)
+  }
+}
+
+// Takes in a late reading by either call, and lists the states that its score is given.
+fn weigh_late(edit filter: Filter<Trail>, late: Late, edit given: List<Trail>) -> F64 {
+  if late.takes_current {
+    filter.weigh_late_with_current(late.age, (past, current) => {
+      given.push(past)
+      given.push(current)
+      likelihood(past, :late(late)).ln()
+    })
+  } else {
+    filter.weigh_late(late.age, past => {
+      given.push(past)
+      likelihood(past, :late(late)).ln()
+    })
   }
 }
 
