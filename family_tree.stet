@@ -26,6 +26,7 @@ pub type FamilyTree<State: Owned> {
 pub fn FamilyTree.new(take states: List<State>, depth: Size) -> FamilyTree<State> {
   claim result.size() == (old states).size and result.depth == depth
   claim every guess, state in old states { identical(result.line(guess), [state]) }
+  claim every guess in 0..result.size() { result.previous(guess) is none }
 
   tips = List<Size>.filled_by(states.size, guess => guess)
   var nodes = List<Node<State>>()
@@ -51,6 +52,12 @@ pub fn FamilyTree.state(self, guess: Size) -> read State {
 // guess that has never grown.
 pub fn FamilyTree.previous_state(self, guess: Size) -> read State? {
   require guess < @size()
+
+  claim if result is some(state) {
+    identical(some(state), @previous(guess))
+  } else {
+    @previous(guess) is none
+  }
 
   parent = try @nodes[@tips[guess]].parent
   @nodes[parent].state
@@ -119,6 +126,12 @@ pub fn FamilyTree.grow(edit self, take children: List<Child<State>?>) {
     }
   }
 
+  claim every guess, child in old children {
+    if child is some(born) {
+      identical(@previous(guess), (old self).line(born.parent).last())
+    }
+  }
+
   var tips = List<Size>()
   for guess, child in take children {
     invariant tips.size == guess and parents_come_first(@nodes)
@@ -166,6 +179,10 @@ pub fn FamilyTree.revise(edit self, sources: [Size?], take endings: List<State?>
     identical(@line(guess), if ending is some(state) { ending_with(path, state) } else { path })
   }
 
+  claim every guess, source in sources {
+    identical(@previous(guess), (old self).previous(source else guess))
+  }
+
   var tips = List<Size>()
   for guess, ending in take endings {
     invariant tips.size == guess and parents_come_first(@nodes)
@@ -199,6 +216,7 @@ pub fn FamilyTree.revise(edit self, sources: [Size?], take endings: List<State?>
 pub fn FamilyTree.prune_if_due(edit self) {
   claim @size() == (old self).size() and @depth == old @depth
   claim every guess in 0..@size() { identical(@line(guess), (old self).line(guess)) }
+  claim every guess in 0..@size() { identical(@previous(guess), (old self).previous(guess)) }
 
   if @nodes.size >= 2 * @pruned_size { @prune() }
 }
@@ -207,6 +225,7 @@ pub fn FamilyTree.prune_if_due(edit self) {
 fn FamilyTree.prune(edit self) {
   claim @size() == (old self).size() and @depth == old @depth
   claim every guess in 0..@size() { identical(@line(guess), (old self).line(guess)) }
+  claim every guess in 0..@size() { identical(@previous(guess), (old self).previous(guess)) }
 
   needs = @needs()
   places = compact(edit @nodes, needs)
@@ -274,6 +293,13 @@ pub spec fn FamilyTree.line(self, guess: Int) -> [State] {
   require 0 <= guess < @tips.size
 
   lineage(@nodes, @tips[guess], @depth)
+}
+
+// What `previous_state` returns.
+pub spec fn FamilyTree.previous(self, guess: Int) -> State? {
+  require 0 <= guess < @tips.size
+
+  if @nodes[@tips[guess]].parent is some(parent) { some(@nodes[parent].state) } else { none }
 }
 
 // A child's path: its parent's, cut to the last `depth` states, and then its own state.

@@ -101,6 +101,10 @@ pub fn Filter.new(take guesses: List<State>, options: Options = Options {}) -> F
     every guess, state in old guesses { identical(result.line(guess), [state]) }
   }
 
+  claim if succeeds {
+    every guess in 0..result.size() { result.tree.previous(guess) is none }
+  }
+
   if guesses.is_empty() { fail NoGuesses {} }
   depth = match options.history {
     :whole => Size.largest()
@@ -333,6 +337,7 @@ spec fn Filter.descends_from(self, before: Filter<State>, report: Report) -> Boo
           and before.weights()[parent] != 0.0
           and (report.resampled or parent == guess)
           and identical(@line(guess), before.line_of_child(parent, @state(guess)))
+          and identical(@tree.previous(guess), before.line(parent).last())
       } else {
         not report.resampled
           and before.weights()[guess] == 0.0

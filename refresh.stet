@@ -133,6 +133,7 @@ spec fn Filter.is_refreshed_from(self, before: Filter<State>, report: RefreshRep
           and before.weights()[parent] != 0.0
           and (report.resampled or parent == guess)
           and identical(@line(guess), family_tree.ending_with(before.line(parent), @state(guess)))
+          and identical(@tree.previous(guess), before.tree.previous(parent))
       } else {
         not report.resampled
           and before.weights()[guess] == 0.0
