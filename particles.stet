@@ -33,6 +33,8 @@ pub const impossible: F64 = weights.impossible
 // this standard deviation. It's NaN, and so a `bad_score`, unless `deviation` is positive. If both
 // are finite, it stops at the lowest F64, so that overflow rules no guess out.
 pub fn normal_score(error: F64, deviation: F64) -> F64 {
+  claim if error.is_finite() and deviation.is_finite() { result != impossible }
+
   // One factor is halved first, so the square only overflows if the score does.
   ratio = error / deviation
   score = -0.5 * ratio * ratio - 0.5 * math.tau.ln() - deviation.ln()

@@ -155,6 +155,46 @@ pub fn weigh_late_with_scores(edit filter: Filter<u8>, age: Size, scores: [F64; 
   filter.weigh_late(age, state => scores[state])
 }
 
+// The same laws hold for a score of two states. Here the list scores the distance between them.
+pub fn weigh_late_with_distances(edit filter: Filter<u8>, age: Size, scores: [F64; 256]) -> F64 {
+  spec before = old filter
+
+  claim every guess in 0..filter.size() {
+    filter.line(guess) == before.line(guess)
+      and (before.weights()[guess] != 0.0 or filter.weights()[guess] == 0.0)
+  }
+
+  claim (fails TooOld)
+    == any guess, weight in before.weights() { weight != 0.0 and age >= before.line(guess).size }
+
+  claim if scores.all(score => score < F64.infinity()) {
+    succeeds or fails TooOld or fails :ruled_out
+  }
+
+  claim if fails :ruled_out {
+    every guess, weight in before.weights() {
+      if weight != 0.0 {
+        before.ancestor(guess, age) is some(past)
+          and scores[before.state(guess) -% past] == impossible
+      }
+    }
+  }
+
+  claim if succeeds { filter.weights().any(weight => weight != 0.0) }
+  claim if succeeds {
+    every guess, weight in before.weights() {
+      if weight != 0.0 {
+        before.ancestor(guess, age) is some(past)
+          and scores[before.state(guess) -% past] < F64.infinity()
+          and (filter.weights()[guess] == 0.0)
+            == (scores[before.state(guess) -% past] == impossible)
+      }
+    }
+  }
+
+  filter.weigh_late_with_current(age, (past, current) => scores[current -% past])
+}
+
 pub data Stuck {}
 
 // A generic claim is only proved for the closures that it's given, so this gives some that can
