@@ -102,9 +102,44 @@ fn main() {
 **A refresh's fit has to include a late reading if it's a reading of the state that the refresh moves.**
 - For a state that moves, include those that were taken at the latest step: the ones that you've passed with age 0 since then. Leave out the older ones. They scored an ancestor, which a refresh never moves, so their effect stays.
 - For a constant, include them all. Also pass them with age 0, however late they are. A refresh leaves the old value in a guess's ancestors, so any other age could score a value that the guess has given up, and make the estimate wrong.
-- A constant that's part of a moving state has the same trouble, and age 0 can't cure it. Don't let a refresh move a constant that an older reading's score will depend on.
+- For a constant that's part of a moving state, use `weigh_late_with_current`, as shown below.
 
-Resampling leaves fewer different ancestors the further back you look, so a very late reading needs more guesses. If they all share one ancestor at that time, it changes no weight.
+Resampling leaves fewer different ancestors the further back you look, so a very late reading needs more guesses. If they all share one ancestor at that time, a score of that state alone changes no weight.
+
+### A constant inside a moving state
+`weigh_late_with_current` gives your score two states from the same guess's path: the one at that age, and the current one. Every other rule of late readings applies. Take what moves from the first, and what a refresh may have changed from the second. This learns a sensor's bias:
+
+```stet
+import local/particles { Candidate, Filter, normal_score }
+import random { Rng }
+
+data State { position: F64, bias: F64 }
+
+fn wander(state: State, edit rng: Rng) -> State {
+  State { ..state, position: state.position + rng.normal() }
+}
+
+fn nudge_bias(state: State, edit rng: Rng) -> Candidate<State> {
+  Candidate { state: State { ..state, bias: state.bias + rng.normal() } }
+}
+
+fn main() {
+  var rng = random.new(1)
+  var filter = Filter.new(List.filled_by(100_000, _ => State { position: 0.0, bias: rng.normal() }))
+  for _ in 0..2 { _ = filter.predict(edit rng, wander) }
+  _ = filter.refresh(edit rng, 10, nudge_bias, (state, _earlier) => normal_score(state.bias, 1.0))
+
+  // A step ago, the position plus the bias was read as 3.
+  _ = filter.weigh_late_with_current(age: 1, (past, current) => {
+    normal_score(3.0 - past.position - current.bias, 1.0)
+  })
+
+  (position, bias) = (filter.mean(state => state.position), filter.mean(state => state.bias))
+  Console.print("near {position.to_fixed(1)}, bias {bias.to_fixed(1)}")  // near 1.0, bias 1.0
+}
+```
+
+**A later refresh has to include such a reading in its fit,** if it moves anything that the score took from the current state. Otherwise the reading is forgotten. Here, a refresh before the next step would add `normal_score(3.0 - previous.position - state.bias, 1.0)`, where `earlier is some(previous)`. A fit sees no further back than the earlier state, so have `advance` keep in the state any older positions that it will need.
 
 ## Calls
 | Call | What it does |
@@ -114,6 +149,7 @@ Resampling leaves fewer different ancestors the further back you look, so a very
 | `predict(edit rng, advance)` | Makes a step that has no reading. |
 | `refresh(edit rng, rounds, propose, fit)` | Resamples if that's due, and moves the guesses without changing the belief. It reports whether it `resampled`, the guesses' `parents`, and how many candidates were `tried` and `taken`. |
 | `weigh_late(age, score)` | Reweights the guesses by a reading that was taken `age` steps ago, and returns its surprise. |
+| `weigh_late_with_current(age, score)` | Does the same, but gives `score` each guess's state at that age and its current one. |
 | `mean(f)`, `variance(f)`, `quantile(fraction, f)`, `probability(test)` | Return weighted estimates. |
 | `size()`, `state(guess)`, `weights()`, `heaviest()` | Read the guesses, which are numbered from 0. |
 | `path(guess)` | Returns the states that led to a guess, oldest first. Only this call needs states that can be copied. |
@@ -165,12 +201,13 @@ The prover checks the generic code with integer states, and the moves and scores
 **Refreshes**
 - If a refresh resamples, `weights()` are then equal. Otherwise they're exactly as they were. It never changes `total_surprise`.
 - A guess's path is then its parent's in all but the last state. No more last states have changed than the report's `taken`, and none to a state whose fit is impossible. That the new states are your candidates, which ones are taken, and that the belief isn't bent, are only tested.
+- Whatever the history, the earlier state that's kept for a guess with weight is none before the first step, and then the state that the latest step advanced it from. Refreshes, late readings and pruning never change it. That every call of your fit is given it is only tested.
 - `tried` is the rounds times the guesses that have weight after any resampling.
 - A refresh with no bad score succeeds. Apart from your own failures, its only one is `:bad_score`. That a bad score always fails it is only tested.
 
 **Late readings**
 - A late reading changes no state and no path.
-- It makes one update of the weights, from the score of the state that's `age` places before the last on each guess's path. It returns that update's surprise, and adds it to `total_surprise`. That the update counts each score exactly once is arithmetic, and so only tested.
+- It makes one update of the weights, from the score of the state that's `age` places before the last on each guess's path, together with that last state for `weigh_late_with_current`. It returns that update's surprise, and adds it to `total_surprise`. That the update counts each score exactly once is arithmetic, and so only tested.
 - It fails with `TooOld` exactly when its age goes back beyond the paths of the guesses with weight.
 
 ## What's only tested
@@ -185,7 +222,7 @@ The prover checks the generic code with integer states, and the moves and scores
 - Generated runs give the same guesses and weights with a short history as with the whole one.
 - The chance of taking a candidate agrees with an exact sum, for fits and corrections from the lowest F64 to the highest.
 - Guesses that follow the fit still follow it after a refresh, with or without resampling. Refreshing reaches the exact answers for a constant, a sharp sensor and a lopsided proposal.
-- Late readings agree with a plain model on generated runs that mix them with steps and refreshes, including which states are scored and which failure is reported. They reach the exact answers for a random walk and for a constant, with the fits that this page advises.
+- Late readings agree with a plain model on generated runs that mix them with steps and refreshes, including which states are scored and which failure is reported. They reach the exact answers for a random walk, a constant and a sensor's bias, with the fits that this page advises.
 - The examples on this page run as shown.
 - The options' defaults are those in the table above.
 - Pruning waits until the tree has doubled, and leaves exactly the states that are on some path, or that a fit would be given. The tree stays under twice the most that it has needed.

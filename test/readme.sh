@@ -15,7 +15,9 @@ awk '/^```/ { file = /stet/ ? "example" ++count ".stet" : ""; next } file { prin
 stet run example1.stet > wandering.txt
 stet run example2.stet > constant.txt
 stet run example3.stet > late.txt
-cat wandering.txt constant.txt late.txt
+stet run example4.stet > bias.txt
+cat wandering.txt constant.txt late.txt bias.txt
 grep -q '^near 7.0, ' wandering.txt
 grep -qx '0.70 ± 0.03' constant.txt
 grep -qx 'near 2.0, surprise 2.1' late.txt
+grep -qx 'near 1.0, bias 1.0' bias.txt

@@ -297,4 +297,13 @@ test "a late reading teaches a sensor's bias that a refresh has moved" {
 
   expect filter.mean(x => x.position).is_near(1.0, 0.05)
   expect filter.mean(x => x.bias).is_near(1.0, 0.05) and surprise.is_near(2.968, 0.04)
+
+  // The next refresh includes the reading in its fit, as the README advises.
+  report = filter.refresh(edit rng, 10, nudge_bias, (x, earlier) => {
+    previous = earlier else panic("there has been a step")
+    normal_score(x.bias, 1.0) + normal_score(3.0 - previous.position - x.bias, 1.0)
+  })
+
+  expect report.taken > report.tried / 2 and filter.mean(x => x.bias).is_near(1.0, 0.05)
+  expect filter.variance(x => x.bias).is_near(2.0 / 3.0, 0.05)
 }
