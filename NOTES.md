@@ -10,7 +10,7 @@ None.
 4. A reading that rules out every guess is reported, and leaves my filter as it was. So does any other step, refresh or late reading that fails.
 5. Resampling is fair: on average, a guess gets as many children as its weight is worth.
 6. A guess's path is its true line of ancestors. Pruning never changes it, and neither dead branches nor replaced states pile up.
-7. Weights, estimates and surprise follow Bayes' rule, however small the likelihoods are. The limits are that guesses which are all very far behind may blur, as stated below, and that `normal_score` stops at the lowest F64.
+7. Weights, estimates and surprise follow Bayes' rule, however small the likelihoods are. The limits are that guesses which are all very far behind may blur, as stated below, that `normal_score` stops at the lowest F64, and that a huge surprise can swamp the total for good, or leave it infinite or NaN. A refused reading adds nothing to the total, so totals compare only over the same accepted readings.
 8. A refresh doesn't bend my belief: guesses that follow the fit beforehand still follow it afterwards.
 9. Apart from resampling that was due, a refresh changes only the last state of each guess that took a candidate: no weight, no path's length, no ancestor and no sibling. Nor does it change the total surprise.
 10. A late reading counts exactly once, against the moment when it was taken.
@@ -24,7 +24,7 @@ None.
 - A guess with zero weight keeps its place, its last state and its path until the next resampling. No step or refresh passes it to the caller's functions. A late reading skips it too, so its shorter path never makes a reading too old.
 - A weight that's too small for an F64 is shown as the smallest normal one (about 2e-308), so 0 always means "ruled out", in a `probability` too. Its true size is remembered: `mean` and `variance` use that, and the guess can catch up until resampling drops it.
 - Each weight is remembered as one F64, the logarithm of its ratio to the heaviest. So guesses that fall far behind blur together: each step can change their ratio by 0.01% at 1e12 behind, by several percent at 1e15, and beyond that it's lost. That never disturbs the guesses that are ahead.
-- A reading is judged against the guesses that the step advanced. If the step resampled, a light guess that was dropped can't save it.
+- A reading is judged against the guesses that the step advanced. If the step resampled, a light guess that was dropped can't save it, though the failed step leaves that guess its weight.
 - A failed step or refresh leaves the filter unchanged, but the caller's generator has moved on, so a second try draws other numbers.
 - A bad score fails the step even if other guesses' scores are good.
 - `predict` resamples if that's due, like any step.

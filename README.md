@@ -27,9 +27,13 @@ fn main() {
 
 `normal_score(error, deviation)` is the score for normal noise. For a finite error and a finite, positive deviation, it's never `impossible`: it stops at the lowest F64, about -1.8e308, which is an error of about 1.9e154 deviations. Larger errors all get that same score. Your own sum of such scores can still overflow to `impossible`, so pass the extra readings to `weigh_late` with age 0 if they may be that far off.
 
-A step fails with `:ruled_out` if every guess is impossible, and with `:bad_score` if a score is NaN or +infinity. Your own functions' failures pass through. The filter is then unchanged, so you can try again, or call `predict` to move on without the reading.
+A step fails with `:ruled_out` if every guess that it advanced is impossible, and with `:bad_score` if a score is NaN or +infinity. Your own functions' failures pass through. The filter is then unchanged, so you can try again, or call `predict` to move on without the reading.
 
 demo/main.stet does that as it finds a boat among sandbanks that look alike. Build it with `stet build demo/main.stet -o tmp/demo`, and run `tmp/demo`.
+
+**A step that resamples can refuse a reading that fits a light guess,** even one of weight 0.01, since resampling may drop that guess before the reading is scored. A late reading never resamples, so it's judged by every guess with weight.
+
+**Totals of surprise compare only over the same accepted readings.** The model with the lower `total_surprise` then explains them better. A refused reading adds nothing, so a model whose readings were all refused totals 0. The total is also a plain F64 sum, so one huge surprise can swamp it for good, or leave it infinite or NaN. If you may get such a reading, add up the surprises that you want yourself.
 
 ## Refreshing
 Resampling only copies guesses. If `advance` doesn't part the copies again, one value is soon left, and the filter reports no uncertainty about it. A refresh (resample-move) cures that between steps, with no time passing and no reading. This estimates a constant:
@@ -154,7 +158,7 @@ fn main() {
 | `size()`, `state(guess)`, `weights()`, `heaviest()` | Read the guesses, which are numbered from 0. |
 | `path(guess)` | Returns the states that led to a guess, oldest first. Only this call needs states that can be copied. |
 | `effective_size()`, `needs_resampling()` | Say how many equal guesses these are worth, and whether the next step or refresh will resample. |
-| `total_surprise` | Holds the sum of the surprises. A better model of the same readings has a lower one. |
+| `total_surprise` | Holds the running sum of the accepted readings' surprises, with the limits given above. |
 | `stored_states()` | Says how large the family tree is. |
 
 | Option | Default | Meaning |
@@ -184,7 +188,8 @@ The prover checks the generic code with integer states, and the moves and scores
 
 **Readings, on time or late**
 - A reading that rules out every guess fails with `:ruled_out`.
-- A reading that fits even one guess with weight is accepted, unless it's too old. For a step whose `advance` draws random numbers, that's only tested.
+- A step accepts a reading that fits even one of the guesses that it advanced. Those that its resampling dropped don't count. For a step whose `advance` draws random numbers, that's only tested.
+- A late reading that fits even one guess with weight is accepted, unless it's too old.
 - An accepted reading gave no guess a bad score, and takes all the weight from just the guesses that it calls impossible. `predict` rules no guess out.
 
 **Resampling**

@@ -82,8 +82,9 @@ pub type Filter<State: Owned> {
   weights: Weights,
   pub readonly options: Options,
 
-  // The sum of every reading's surprise, which is -ln of the likelihood of all the readings so far.
-  // Of two models of the same readings, the one with the lower total explains them better.
+  // The sum of the accepted readings' surprises, which is -ln of the likelihood of them all. Of two
+  // models that accepted the same readings, the one with the lower total explains them better. A
+  // huge surprise can swamp it for good, or leave it infinite or NaN.
   pub readonly total_surprise: F64 = 0.0,
 }
   claim @tree.size() >= 1 and @weights.shares.size == @tree.size()

@@ -356,6 +356,39 @@ test "a likelihood above 1 lowers the total surprise" {
   expect filter.total_surprise.is_near(0.2.ln(), 1e-12)
 }
 
+test "a refused reading adds nothing to the total, so a model that explains none totals 0" {
+  (speed, total) = each((1.0, 70.2), (3.0, 0.0))
+  var filter = Filter.new(List.filled(10_000, 0.0)), rng = random.new(1)
+  for reading in 1..=100 {
+    _ = filter.step(
+      edit rng,
+      (x, edit noise) => x + speed + 0.1 * noise.normal(),
+      x => if (F64(reading) - x).abs() <= 1.0 { 0.5.ln() } else { impossible },
+    ) catch :ruled_out {
+      filter.predict(edit rng, (x, edit noise) => x + speed + 0.1 * noise.normal())
+    }
+  }
+
+  expect filter.total_surprise.is_near(total, 0.001 * total)
+}
+
+// Returns the total surprise after readings that each give two guesses these scores.
+fn total_after(readings: [[F64; 2]]) -> F64 {
+  var filter = numbered(2), rng = random.new(1)
+  for scores in readings {
+    _ = filter.step(edit rng, (state, _) => state, state => scores[state])
+  }
+
+  filter.total_surprise
+}
+
+test "a huge surprise can swamp the total, or leave it infinite or NaN" {
+  (low, high, lowest) = ([-1.7e308; 2], [1.7e308; 2], F64.min_value())
+  expect total_after([[-1e75; 2], [-4500.0; 2]]) == 1e75
+  expect total_after([low, low, high, high]) == F64.infinity()
+  expect total_after([high, high, [0.0, lowest], [impossible, lowest]]).is_nan()
+}
+
 test "a weight that's too small for an F64 is shown as the smallest normal one" {
   var filter = numbered(2), rng = random.new(1)
   _ = filter.step(edit rng, (state, _) => state, state => -5000.0 * F64(state))

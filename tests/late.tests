@@ -90,6 +90,19 @@ test "a late reading never resamples, but decides whether the next step does" {
   expect report.resampled and report.parents == [1, 1, 1, 1]
 }
 
+test "a step that resamples can refuse a reading that's accepted at age 0" {
+  var filter = Filter<Int>.new([10, 20, 30, 40], Options { scheme: :systematic })
+  var rng = random.new(1)
+  (first, second) = ([0.97, 0.01, 0.01, 0.01], [0.0, 0.0, 0.0, 1.0])
+  _ = filter.step(edit rng, (x, _) => x, x => by_tens(x, first))
+  expect filter.step(edit rng, (x, _) => x, x => by_tens(x, second)) fails :ruled_out
+  expect_weights(filter, first)
+  expect filter.total_surprise.is_near(4.0.ln(), 1e-12)
+
+  _ = filter.weigh_late(age: 0, x => by_tens(x, second))
+  expect filter.weights() == second
+}
+
 test "only steps that succeed count toward the age, and a replaced state isn't scored" {
   var filter = Filter<Int>.new([5]), rng = random.new(1)
   _ = filter.step(edit rng, (x, _) => x + 1, _ => 0.0)
