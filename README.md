@@ -104,14 +104,14 @@ fn main() {
 **A reading from before the start fails with `TooOld`.** So does one whose age is above n with `:last_steps(n)`, so keep as many steps as your longest delay. To drop such a reading, import that name and write `catch TooOld(_) { … }`. The other failures are a step's, and any failure leaves the filter unchanged.
 
 **A refresh's fit has to include a late reading if it's a reading of the state that the refresh moves.**
-- For a state that moves, include those that were taken at the latest step: the ones that you've passed with age 0 since then. Leave out the older ones. They scored an ancestor, which a refresh never moves, so their effect stays.
+- For a state that moves, include those that were taken at the latest step: the ones that you've passed with age 0 since then. Leave out the older ones that scored only an ancestor. A refresh never moves that, so their effect stays.
 - For a constant, include them all. Also pass them with age 0, however late they are. A refresh leaves the old value in a guess's ancestors, so any other age could score a value that the guess has given up, and make the estimate wrong.
 - For a constant that's part of a moving state, use `weigh_late_with_current`, as shown below.
 
 Resampling leaves fewer different ancestors the further back you look, so a very late reading needs more guesses. If they all share one ancestor at that time, a score of that state alone changes no weight.
 
 ### A constant inside a moving state
-`weigh_late_with_current` gives your score two states from the same guess's path: the one at that age, and the current one. Every other rule of late readings applies. Take what moves from the first, and what a refresh may have changed from the second. This learns a sensor's bias:
+`weigh_late_with_current` gives your score two states from the same guess's path: the one at that age, and the current one. Every other rule of late readings applies. Take what moves from the first, and the constant, which a refresh may have changed, from the second. This learns a sensor's bias:
 
 ```stet
 import local/particles { Candidate, Filter, normal_score }
@@ -191,6 +191,7 @@ The prover checks the generic code with integer states, and the moves and scores
 - A step accepts a reading that fits even one of the guesses that it advanced. Those that its resampling dropped don't count. For a step whose `advance` draws random numbers, that's only tested.
 - A late reading that fits even one guess with weight is accepted, unless it's too old.
 - An accepted reading gave no guess a bad score, and takes all the weight from just the guesses that it calls impossible. `predict` rules no guess out.
+- `normal_score` is never `impossible` for a finite error and deviation.
 
 **Resampling**
 - A step, `predict` or refresh resamples exactly when `effective_size()` is below the threshold's fraction of the size.

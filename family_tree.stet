@@ -75,7 +75,7 @@ pub fn FamilyTree.earlier_state(self, guess: Size, age: Size) -> read State? {
     age >= path.size
   }
 
-  // An ancestor that's beyond the depth stays linked until it's pruned, but isn't on the path.
+  // An ancestor that's beyond the depth may still be linked, but isn't on the path.
   if age > @depth { return none }
   var at = @tips[guess]
   for back in 0..age {
