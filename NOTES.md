@@ -8,16 +8,12 @@ None.
 2. A guess with zero weight leaves no descendants.
 3. My guesses are resampled when the effective size has fallen below my threshold, and at no other time.
 4. A reading that rules out every guess is reported, and leaves my filter as it was. So does any other step, refresh or late reading that fails.
-5. Resampling is fair: on average, a guess gets as many children as its weight is worth.
+5. Resampling is fair: on average, a guess gets as many children as its weight is worth. With the default options, each explanation keeps its probability, up to sampling noise that shrinks as I add guesses, in whatever order I list them.
 6. A guess's path is its true line of ancestors. Pruning never changes it, and neither dead branches nor replaced states pile up.
-7. Weights, estimates and surprise follow Bayes' rule, however small the likelihoods are. The limits are that guesses which are all very far behind may blur, as stated below, that `normal_score` stops at the lowest F64, and that a huge surprise can swamp the total for good, or leave it infinite or NaN. A refused reading adds nothing to the total, so totals compare only over the same accepted readings.
-8. A refresh doesn't bend my belief: guesses that follow the fit beforehand still follow it afterwards.
-9. Apart from resampling that was due, a refresh changes only the last state of each guess that took a candidate: no weight, no path's length, no ancestor and no sibling. Nor does it change the total surprise.
-10. A late reading counts exactly once, against the moment when it was taken.
-11. A late reading changes no state and no path.
-12. With the default options, resampling keeps each explanation's probability, up to sampling noise that shrinks as I add guesses, in whatever order I list them.
-13. How much history I keep never changes the guesses or the weights that a step or a refresh gives.
-14. A late score that gets two states gets them from the same guess's path: the one at that age, and the last.
+7. Weights, estimates and surprise follow Bayes' rule, however small the likelihoods are, within the README's limits.
+8. A refresh doesn't bend my belief: guesses that follow the fit beforehand still follow it afterwards. Apart from resampling that was due, it changes only the last state of each guess that took a candidate: no weight, no path's length, no ancestor and no sibling. Nor does it change the total surprise.
+9. A late reading counts exactly once, against the moment when it was taken, and changes no state and no path. A score that gets two states gets them from the same guess's path: the one at that age, and the last.
+10. How much history I keep never changes the guesses or the weights that a step or a refresh gives.
 
 ## Other rules
 - The resampling that a reading calls for opens the next step or refresh, unless a late reading has evened the weights out again. Until then, estimates come from the weighted guesses.
