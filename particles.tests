@@ -1,16 +1,5 @@
 import random
-
-// Makes a step that leaves each state as it is, and gives state i the likelihood at position i.
-fn weigh(edit filter: Filter<Int>, likelihoods: [F64]) -> Report {
-  var rng = random.new(1)
-  filter.step(edit rng, (state, _) => state, state => likelihoods[state].ln())
-}
-
-fn numbered(size: Size, options: Options = Options {}) -> Filter<Int> {
-  Filter.new(List.filled_by(size, i => i), options)
-}
-
-fn states(filter: Filter<Int>) -> List<Int> { List.filled_by(filter.size(), i => filter.state(i)) }
+import ./tests/helpers { OffTheMap, Token, numbered, states, weigh }
 
 test "a filter needs a guess, and one is enough" {
   expect Filter<Int>.new([]) fails NoGuesses {}
@@ -75,8 +64,6 @@ test "a rejected reading changes nothing, even if resampling was due" {
   expect filter == before
 }
 
-data OffTheMap {}
-
 test "the caller's own failure passes through, and changes nothing" {
   var filter = numbered(3), rng = random.new(1)
   expect filter.step(
@@ -99,8 +86,6 @@ test "a path goes back as many steps as the history allows" {
   for _ in 0..3 { _ = filter.step(edit rng, (state, _) => state + 1, _ => 0.0) }
   expect filter.path(0) == [0, 1, 2, 3].last_items(expected)
 }
-
-unique type Token { number: Int }
 
 test "a state can be of a type that can't be copied" {
   var filter =

@@ -2,16 +2,7 @@
 
 import particles { Candidate, Filter, Options, Scheme, TooOld, impossible }
 import random
-
-// Returns the guesses 10, 20, 30 and 40, after a step that adds 1 and has these likelihoods.
-fn stepped(likelihoods: [F64], options: Options = Options {}) -> Filter<Int> {
-  var filter = Filter<Int>.new([10, 20, 30, 40], options), rng = random.new(1)
-  _ = filter.step(edit rng, (x, _) => x + 1, x => by_tens(x, likelihoods))
-  filter
-}
-
-// Scores 10 to 19 with the first likelihood, 20 to 29 with the second, and so on.
-fn by_tens(x: Int, likelihoods: [F64]) -> F64 { likelihoods[x / 10 - 1].ln() }
+import ./helpers { OffTheMap, Token, by_tens, paths, stepped }
 
 fn add_one(edit filter: Filter<Int>) {
   var rng = random.new(1)
@@ -33,10 +24,6 @@ fn scored_states(edit filter: Filter<Int>, age: Size) -> List<Int> {
   })
 
   seen
-}
-
-fn paths(filter: Filter<Int>) -> List<List<Int>> {
-  List.filled_by(filter.size(), guess => filter.path(guess))
 }
 
 fn expect_weights(filter: Filter<Int>, expected: [F64]) {
@@ -112,8 +99,6 @@ test "only steps that succeed count toward the age, and a replaced state isn't s
   for age, state in [107, 106, 5] { expect scored_states(edit filter, age) == [state] }
   expect scored_states(edit filter, age: 3) fails TooOld {}
 }
-
-data OffTheMap {}
 
 test "each failure can be told from the others, and changes nothing" {
   var filter = after_two_steps()
@@ -198,8 +183,6 @@ test "a state that's itself none is scored like any other" {
   _ = filter.weigh_late(age: 1, x => if x is none { 0.0 } else { impossible })
   expect filter.weights() == [1.0, 0.0]
 }
-
-unique type Token { number: Int }
 
 test "a state that can't be copied can be scored late" {
   var filter = Filter<Token>.new(List.filled_by(3, i => Token { number: i })), rng = random.new(1)

@@ -2,19 +2,9 @@
 
 import particles { Candidate, Filter, Options, RefreshReport, Scheme, TooOld, impossible }
 import random
-
-// Returns the guesses 10, 20, 30 and 40, after a step that adds 1 and has these likelihoods.
-fn stepped(likelihoods: [F64], options: Options = Options {}) -> Filter<Int> {
-  var filter = Filter<Int>.new([10, 20, 30, 40], options), rng = random.new(1)
-  _ = filter.step(edit rng, (x, _) => x + 1, x => likelihoods[x / 10 - 1].ln())
-  filter
-}
+import ./helpers { OffTheMap, Token, paths, stepped }
 
 const only_second = [0.0, 1.0, 0.0, 0.0]
-
-fn paths(filter: Filter<Int>) -> List<List<Int>> {
-  List.filled_by(filter.size(), guess => filter.path(guess))
-}
 
 // Adds 100 on its first call, 200 on its second, and so on.
 fn ever_further(x: Int, edit calls: Int) -> Candidate<Int> {
@@ -65,8 +55,6 @@ test "the copies of one parent part, and the next step goes on from there" {
   expect not filter.step(edit rng, (x, _) => x + 1, _ => 0.0).resampled
   expect paths(filter).has([20, 321, 322])
 }
-
-data OffTheMap {}
 
 test "with no rounds, a refresh only resamples" {
   var filter = stepped(only_second), rng = random.new(1)
@@ -228,8 +216,6 @@ test "a state can itself be none" {
 
   expect filter.path(0) == [none, none]
 }
-
-unique type Token { number: Int }
 
 test "a state that can't be copied can be resampled and moved" {
   var filter = Filter<Token>.new(List.filled_by(3, i => Token { number: i })), rng = random.new(1)

@@ -3,12 +3,12 @@
 
 import particles { Candidate, Filter, Options, Scheme }
 import random { Rng }
+import ./helpers { numbered, states, weigh }
 
 // Returns a filter with weights in these proportions, whose next step will resample.
-fn weighted(likelihoods: [F64], scheme: Scheme) -> Filter<Int> {
-  guesses = List.filled_by(likelihoods.size, i => i)
-  var filter = Filter.new(guesses, Options { scheme, threshold: 1.0 }), rng = random.new(0)
-  _ = filter.step(edit rng, (state, _) => state, state => likelihoods[state].ln())
+fn about_to_resample(likelihoods: [F64], scheme: Scheme) -> Filter<Int> {
+  var filter = numbered(likelihoods.size, Options { scheme, threshold: 1.0 })
+  _ = weigh(edit filter, likelihoods)
   filter
 }
 
@@ -59,7 +59,7 @@ fn outcomes(scheme: Scheme) -> List<(List<Int>, F64)> {
 
 test "each scheme gives its own outcomes, as often as it should" {
   (scheme, call) = (each(Scheme.all), each(Call.all))
-  filter = weighted([1.0, 1.0, 3.0, 3.0], scheme)
+  filter = about_to_resample([1.0, 1.0, 3.0, 3.0], scheme)
   var rng = random.new(1), seen = Map<List<Int>, Int>()
   for _ in 0..10_000 { seen.increment(children(filter, call, edit rng)) }
 
@@ -72,7 +72,7 @@ test "each scheme gives its own outcomes, as often as it should" {
 
 // The first and last guesses depend on the extremes of the random numbers.
 test "on average, a guess gets as many children as its weight is worth, even a light one" {
-  filter = weighted([0.001, 0.07, 0.0, 0.41, 0.001, 0.147, 0.37, 0.001], each(Scheme.all))
+  filter = about_to_resample([0.001, 0.07, 0.0, 0.41, 0.001, 0.147, 0.37, 0.001], each(Scheme.all))
   var rng = random.new(2), totals = [0; 8]
   for _ in 0..20_000 {
     for guess, count in children(filter, :step, edit rng) { totals[guess] += count }
@@ -113,14 +113,14 @@ test "in a large population, every guess's children are within its scheme's boun
   likelihoods[size / 2] = 3000.0
   likelihoods[size - 1] = 500.0
 
-  filter = weighted(likelihoods, scheme)
+  filter = about_to_resample(likelihoods, scheme)
   for guess, count in children(filter, each(Call.all), edit rng) {
     expect is_allowed(scheme, count, F64(size) * filter.weights()[guess])
   }
 }
 
 test "resampling, each move and the caller all get their own numbers from the caller's generator" {
-  var filter = weighted([1.0, 1.0, 3.0, 3.0], each(Scheme.all)), rng = random.new(4)
+  var filter = about_to_resample([1.0, 1.0, 3.0, 3.0], each(Scheme.all)), rng = random.new(4)
   var source = copy rng
   numbers = List.filled_by(100, _ => source.next())
 
@@ -131,7 +131,7 @@ test "resampling, each move and the caller all get their own numbers from the ca
   }
 
   // Resampling takes the first numbers, and the caller carries on after the last move.
-  moves = List.filled_by(4, guess => filter.state(guess))
+  moves = states(filter)
   expect moves.all(position => position > 0) and Set.of(moves).size == 4
   callers = next_position(edit rng, numbers)
   expect moves.all(position => position < callers)
