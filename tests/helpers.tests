@@ -3,6 +3,8 @@
 import particles { Filter, Options, Report }
 import random
 
+pub type Digit = Int where 0 <= it <= 9
+
 // A failure of the caller's own.
 pub data OffTheMap {}
 

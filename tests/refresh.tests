@@ -74,7 +74,7 @@ test "a refresh resamples just as a step would" (scheme: Scheme, seed: u16) {
   expect refreshed.total_surprise == plain.total_surprise
 }
 
-test "a late bad fit or correction changes nothing, and resampling is still due" {
+test "the last candidate's bad fit or correction changes nothing, and resampling is still due" {
   var filter = stepped(only_second), rng = random.new(1), calls = 0
   bad = each(F64.nan(), F64.infinity())
   (last_fit, last_correction) = each((bad, 0.0), (0.0, bad))
@@ -104,7 +104,7 @@ test "a bad fit of a guess's own state fails the refresh" {
   expect filter == stepped(only_second)
 }
 
-test "a late failure of the caller's own passes through, and changes nothing" {
+test "the caller's own failure on the last candidate passes through, and changes nothing" {
   var filter = stepped(only_second), rng = random.new(1), calls = 0
   is_in_proposal = each(true, false)
   expect filter.refresh(
