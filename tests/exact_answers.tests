@@ -222,6 +222,33 @@ test "a refresh with no history keeps the belief, and gives the same guesses as 
   for guess in 0..filter.size() { expect filter.state(guess) == other.state(guess) }
 }
 
+data Moving { position: F64, speed: F64 }
+
+// This follows the README's advice. The position is the total of the twenty moves.
+test "a total in the state lets a fit keep all that's known of a constant inside it" {
+  var rng = random.new(1)
+  var filter =
+    Filter.new(List.filled_by(100_000, _ => Moving { position: 0.0, speed: rng.normal() }))
+  for reading in 1..=20 {
+    _ = filter.step(
+      edit rng,
+      (x, edit noise) => Moving { ..x, position: wander(x.position + x.speed, edit noise) },
+      x => normal_score(F64(reading) - x.position, 1.0),
+    )
+  }
+
+  report = filter.refresh(
+    edit rng,
+    10,
+    (x, edit noise) => Candidate { state: Moving { ..x, speed: wander(x.speed, edit noise) } },
+    (x, _) => normal_score(x.speed, 1.0) + x.position * x.speed - 10.0 * x.speed * x.speed,
+  )
+
+  expect report.taken > report.tried / 10
+  expect filter.mean(x => x.speed).is_near(0.951, 0.01)
+  expect filter.variance(x => x.speed).sqrt().is_near(0.222, 0.01)
+}
+
 // Dropping the late reading would give a mean of 2.25, and treating it as current 0.18.
 test "a reading that's three steps late gives the exact answer for a random walk" {
   var filter = Filter.new(List.filled(100_000, 0.0)), rng = random.new(1)

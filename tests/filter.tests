@@ -1,6 +1,6 @@
-// Starting a filter, and what it shows of its options, weights and failures.
+// Starting a filter, reading its weights, and what the failures of its calls have in common.
 
-import particles { Filter, NoGuesses, Options, Rejection, TooOld }
+import particles { Candidate, Filter, NoGuesses, Options, Rejection, TooOld, impossible }
 import random
 import ./helpers { numbered, weigh }
 
@@ -20,6 +20,21 @@ test "a weight that's too small for an F64 is shown as the smallest normal one" 
   _ = filter.step(edit rng, (state, _) => state, state => -5000.0 * F64(state))
   expect filter.weights() == [1.0, F64.smallest_normal()]
   expect filter.probability(state => state == 1) == F64.smallest_normal()
+}
+
+test "a failed step or refresh doesn't rewind the caller's generator" {
+  var filter = Filter<F64>.new([0.0]), rng = random.new(1), twin = random.new(1)
+  numbers = List.filled_by(3, _ => twin.float())
+  expect filter.step(edit rng, (_, edit noise) => noise.float(), _ => impossible) fails :ruled_out
+  expect filter.refresh(
+    edit rng,
+    1,
+    (_, edit noise) => Candidate { state: noise.float(), correction: F64.nan() },
+    (_, _) => 0.0,
+  ) fails :bad_score
+
+  _ = filter.predict(edit rng, (_, edit noise) => noise.float())
+  expect filter.path(0) == [0.0, numbers[2]]
 }
 
 test "each failure says what went wrong" {

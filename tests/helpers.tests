@@ -1,6 +1,6 @@
 // The small filters and types that several files of tests use.
 
-import particles { Filter, Options, Report }
+import particles { Candidate, Filter, Options, Report }
 import random
 
 pub type Digit = Int where 0 <= it <= 9
@@ -31,6 +31,12 @@ pub fn stepped(likelihoods: [F64], options: Options = Options {}) -> Filter<Int>
 
 // Scores 10 to 19 with the first likelihood, 20 to 29 with the second, and so on.
 pub fn by_tens(x: Int, likelihoods: [F64]) -> F64 { likelihoods[x / 10 - 1].ln() }
+
+// Adds 100 on its first call, 200 on its second, and so on.
+pub fn ever_further(x: Int, edit calls: Int) -> Candidate<Int> {
+  calls += 1
+  Candidate { state: x + 100 * calls }
+}
 
 pub fn states(filter: Filter<Int>) -> List<Int> {
   List.filled_by(filter.size(), guess => filter.state(guess))

@@ -1,8 +1,8 @@
 // Late readings whose every result can be worked out by hand.
 
-import particles { Candidate, Filter, Options, Scheme, TooOld, impossible }
+import particles { Candidate, Filter, Options, RefreshReport, Scheme, TooOld, impossible }
 import random
-import ./helpers { OffTheMap, Token, by_tens, paths, stepped }
+import ./helpers { OffTheMap, Token, by_tens, ever_further, paths, stepped }
 
 fn add_one(edit filter: Filter<Int>) {
   var rng = random.new(1)
@@ -77,6 +77,25 @@ test "a late reading never resamples, but decides whether the next step does" {
   expect report.resampled and report.parents == [1, 1, 1, 1]
 }
 
+test "a late reading can make a refresh resample" {
+  var filter = Filter<Int>.new([10, 20, 30, 40]), rng = random.new(1)
+  add_one(edit filter)
+  _ = filter.weigh_late(age: 1, x => if x == 20 { 0.0 } else { impossible })
+  report = filter.refresh(
+    edit rng,
+    1,
+    (x, _) => Candidate { state: x + 100 },
+    (_, earlier) => {
+      expect earlier is some(20)
+      0.0
+    },
+  )
+
+  expect report == RefreshReport { resampled: true, parents: [1, 1, 1, 1], tried: 4, taken: 4 }
+  expect paths(filter) == [[20, 121], [20, 121], [20, 121], [20, 121]]
+  expect filter.weights() == [0.25; 4] and filter.total_surprise.is_near(4.0.ln(), 1e-12)
+}
+
 test "a step that resamples can refuse a reading that's accepted at age 0" {
   var filter = Filter<Int>.new([10, 20, 30, 40], Options { scheme: :systematic })
   var rng = random.new(1)
@@ -132,6 +151,21 @@ test "a ruled-out guess isn't scored or revived, and its short path makes no rea
   expect filter.weights() == [0.0, 0.25, 0.25, 0.5]
 }
 
+test "a ruled-out path outlasts a short history" {
+  var filter = Filter<Int>.new([10, 20], Options { threshold: 0.0, history: :last_steps(1) })
+  var rng = random.new(1)
+  _ = filter.step(edit rng, (x, _) => x + 1, x => by_tens(x, [0.0, 1.0]))
+  expect filter.stored_states() < 8
+  for _ in 0..100 {
+    add_one(edit filter)
+    expect filter.stored_states() < 8
+  }
+
+  expect paths(filter) == [[10, 11], [120, 121]]
+  expect scored_states(edit filter, age: 1) == [120]
+  expect scored_states(edit filter, age: 2) fails TooOld {}
+}
+
 test "a late reading lets a guess catch up from a weight that's too small for an F64" {
   var filter = after_two_steps()
   _ = filter.weigh_late(age: 1, x => if x == 11 { -5000.0 } else { 0.0 })
@@ -162,6 +196,21 @@ test "a score of two states gets the one at that age, and the last of the same p
   expect seen == expected and surprise.is_near(2.0.ln(), 1e-12)
   expect_weights(filter, [0.75, 0.25, 0.0])
   expect paths(filter) == [[10, 11, 112], [20, 21, 122], [30, 31]]
+}
+
+test "after a refresh that resampled, a score's two states still come from one path" {
+  var filter = stepped([1.0, 1.0, 0.0, 0.0], Options { scheme: each(Scheme.all), threshold: 0.75 })
+  var rng = random.new(1), calls = 0, seen = List<(Int, Int)>()
+  _ = filter.refresh(edit rng, 1, (x, _) => ever_further(x, edit calls), (_, _) => 0.0)
+  likelihoods = [0.1, 0.2, 0.3, 0.4]
+  surprise = filter.weigh_late_with_current(age: 1, (past, current) => {
+    seen.push((past, current))
+    likelihoods[seen.size - 1].ln()
+  })
+
+  expect seen == [(10, 111), (10, 211), (20, 321), (20, 421)]
+  expect_weights(filter, likelihoods)
+  expect surprise.is_near(4.0.ln(), 1e-12) and filter.total_surprise.is_near(8.0.ln(), 1e-12)
 }
 
 test "a score of two states has the same failures, and they change nothing" {

@@ -2,15 +2,9 @@
 
 import particles { Candidate, Filter, Options, RefreshReport, Scheme, TooOld, impossible }
 import random
-import ./helpers { OffTheMap, Token, paths, stepped }
+import ./helpers { OffTheMap, Token, ever_further, paths, stepped }
 
 const only_second = [0.0, 1.0, 0.0, 0.0]
-
-// Adds 100 on its first call, 200 on its second, and so on.
-fn ever_further(x: Int, edit calls: Int) -> Candidate<Int> {
-  calls += 1
-  Candidate { state: x + 100 * calls }
-}
 
 test "without resampling, only the guesses with weight move, and no weight changes" {
   var filter = stepped([1.0, 1.0, 2.0, 0.0]), rng = random.new(1)

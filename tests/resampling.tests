@@ -70,6 +70,20 @@ test "each scheme gives its own outcomes, as often as it should" {
   }
 }
 
+// A change in the draws would change the answers of every user who relies on a seed.
+test "a seed always draws the same parents" {
+  (scheme, expected) = each(
+    (Scheme.systematic, [2, 3, 4, 5, 6, 6, 7, 7]),
+    (Scheme.stratified, [2, 3, 4, 5, 5, 6, 7, 7]),
+    (Scheme.residual, [2, 3, 4, 5, 5, 5, 6, 7]),
+  )
+
+  var filter = numbered(8, Options { scheme, threshold: 1.0 }), rng = random.new(1)
+  _ = filter.step(edit rng, (x, _) => x, x => F64(x + 1).ln())
+  parents = filter.predict(edit rng, (x, _) => x).parents
+  for guess, parent in expected { expect parents[guess] == parent }
+}
+
 // The first and last guesses depend on the extremes of the random numbers.
 test "on average, a guess gets as many children as its weight is worth, even a light one" {
   filter = about_to_resample([0.001, 0.07, 0.0, 0.41, 0.001, 0.147, 0.37, 0.001], each(Scheme.all))
