@@ -11,8 +11,11 @@ type Population = Int where 1 <= it <= 6
 type Quarters = Int where 0 <= it <= 4
 type Seed = u16
 
-// A reading gives the likelihood of the first guess that's advanced, of the second, and so on.
-type Step = weigh([Quarters; 6]) | predict | refresh(Refresh) | late(Late)
+type Call = step(Reading) | predict | refresh(Refresh) | late(Late)
+
+// Six likelihoods, of which a state's last number picks one. A step numbers its children in order,
+// so it gives them to the first guess that it advances, to the second, and so on.
+type Reading = [Quarters; 6]
 
 // `fits` says whether the first candidate that's proposed is possible, whether the second is, and
 // so on. `bad` picks one whose fit is NaN instead.
@@ -21,8 +24,7 @@ data Refresh { rounds: Rounds, fits: [Bool; 18], bad: Attempt? }
 type Rounds = Int where 0 <= it <= 3
 type Attempt = Int where 0 <= it < 18
 
-// A state's likelihood is picked from `reading` by the last entry of its trail.
-data Late { age: Age, reading: [Quarters; 6], takes_current: Bool }
+data Late { age: Age, reading: Reading, takes_current: Bool }
 
 type Age = Int where 0 <= it <= 5
 
@@ -32,64 +34,67 @@ test "any run keeps the rules" (
   threshold: Quarters,
   history: History,
   seed: Seed,
-  steps: List<Step>,
+  calls: List<Call>,
 ) {
   options = Options { scheme, threshold: F64(threshold) / 4.0, history }
   var filter = Filter<Trail>.new(List.filled_by(size, i => [i]), options), rng = random.new(seed)
   var most_needed: Int = size, steps_made = 0
-  for at, step in steps {
-    before = copy filter
-    effective_size = 1.0 / math.dot(before.weights(), before.weights())
-    is_due = effective_size < options.threshold * F64(size)
-    is_tie = effective_size.is_near(options.threshold * F64(size), 1e-9)
-    var born = 0
-    report = match step {
-      :weigh(reading) => filter.step(
-        edit rng,
-        (trail, _) => next_child(trail, edit born),
-        trail => likelihood(trail, step).ln(),
-      ) catch e {
-        expect e == :ruled_out and reading[..born].sum() == 0 and filter == before
-        continue
-      }
-      :predict => filter.predict(edit rng, (trail, _) => next_child(trail, edit born))
-      :refresh(plan) => {
-        check_refresh(edit filter, edit rng, plan, 100 * (at + 1))
-        check_memory(filter, edit most_needed)
-        continue
-      }
-      :late(late) => {
-        check_late(edit filter, late, steps_made)
-        continue
-      }
+  for at, call in calls {
+    match call {
+      :step(reading) => check_step(edit filter, edit rng, reading, edit steps_made)
+      :predict => check_step(edit filter, edit rng, none, edit steps_made)
+      :refresh(plan) => check_refresh(edit filter, edit rng, plan, 100 * (at + 1))
+      :late(late) => check_late(edit filter, late, steps_made)
     }
 
-    steps_made += 1
-    expect filter.size() == size and filter.weights().size == size
-    expect report.resampled == is_due or is_tie
-    expect report.resampled == before.needs_resampling()
-
-    var joint = List.filled(size, 0.0)
-    for guess, origin in report.parents {
-      trail = filter.state(guess)
-      if origin is some(parent) {
-        expect before.weights()[parent] > 0.0 and trail[..trail.size - 1] == before.state(parent)
-        prior = if report.resampled { 1.0 / F64(size) } else { before.weights()[parent] }
-        joint[guess] = prior * likelihood(trail, step)
-      } else {
-        expect before.weights()[guess] == 0.0 and trail == before.state(guess)
-      }
-
-      expect filter.path(guess) == expected_path(trail, history)
-    }
-
+    expect filter.size() == size and filter.options == options
     check_memory(filter, edit most_needed)
-
-    evidence = math.sum(joint)
-    expect report.surprise.is_near(-evidence.ln(), 1e-9)
-    expect filter.total_surprise == before.total_surprise + report.surprise
-    for guess, weight in filter.weights() { expect weight.is_near(joint[guess] / evidence, 1e-9) }
   }
+}
+
+// Makes a step, by `predict` if it has no reading, and compares it with a plain model.
+fn check_step(edit filter: Filter<Trail>, edit rng: Rng, reading: Reading?, edit steps_made: Int) {
+  before = copy filter
+  size = before.size()
+  var born = 0
+  report = match reading {
+    none => filter.predict(edit rng, (trail, _) => next_child(trail, edit born))
+    some(quarters) => filter.step(
+      edit rng,
+      (trail, _) => next_child(trail, edit born),
+      trail => likelihood(trail, quarters).ln(),
+    ) catch e {
+      expect e == :ruled_out and quarters[..born].sum() == 0 and filter == before
+      return
+    }
+  }
+
+  steps_made += 1
+  expect filter.size() == size and filter.weights().size == size
+
+  effective_size = 1.0 / math.dot(before.weights(), before.weights())
+  limit = before.options.threshold * F64(size)
+  expect report.resampled == (effective_size < limit) or effective_size.is_near(limit, 1e-9)
+  expect report.resampled == before.needs_resampling()
+
+  var joint = List.filled(size, 0.0)
+  for guess, origin in report.parents {
+    trail = filter.state(guess)
+    if origin is some(parent) {
+      expect before.weights()[parent] > 0.0 and trail[..trail.size - 1] == before.state(parent)
+      joint[guess] = if report.resampled { 1.0 / F64(size) } else { before.weights()[parent] }
+      if reading is some(quarters) { joint[guess] *= likelihood(trail, quarters) }
+    } else {
+      expect before.weights()[guess] == 0.0 and trail == before.state(guess)
+    }
+
+    expect filter.path(guess) == expected_path(trail, before.options.history)
+  }
+
+  evidence = math.sum(joint)
+  expect report.surprise.is_near(-evidence.ln(), 1e-9)
+  expect filter.total_surprise == before.total_surprise + report.surprise
+  for guess, weight in filter.weights() { expect weight.is_near(joint[guess] / evidence, 1e-9) }
 }
 
 // Makes a refresh, and compares it with a plain model. A candidate is a trail with a new last
@@ -166,7 +171,7 @@ fn check_late(edit filter: Filter<Trail>, late: Late, steps_made: Int) {
   for guess, weight in before.weights() {
     if weight == 0.0 { continue }
     ancestor = copy before.state(guess)[..taken_at + 1]
-    joint[guess] = weight * likelihood(ancestor, :late(late))
+    joint[guess] = weight * likelihood(ancestor, late.reading)
     due.push(ancestor)
     if late.takes_current { due.push(before.state(guess)) }
   }
@@ -192,12 +197,12 @@ fn weigh_late(edit filter: Filter<Trail>, late: Late, edit given: List<Trail>) -
     filter.weigh_late_with_current(late.age, (past, current) => {
       given.push(past)
       given.push(current)
-      likelihood(past, :late(late)).ln()
+      likelihood(past, late.reading).ln()
     })
   } else {
     filter.weigh_late(late.age, past => {
       given.push(past)
-      likelihood(past, :late(late)).ln()
+      likelihood(past, late.reading).ln()
     })
   }
 }
@@ -220,12 +225,8 @@ fn next_child(trail: Trail, edit born: Int) -> Trail {
   trail + [born - 1]
 }
 
-fn likelihood(trail: Trail, step: Step) -> F64 {
-  match step {
-    :weigh(reading) => F64(reading[trail[trail.size - 1]]) / 4.0
-    :late(late) => F64(late.reading[trail[trail.size - 1] % 6]) / 4.0
-    :predict | :refresh(_) => 1.0
-  }
+fn likelihood(trail: [Int], reading: Reading) -> F64 {
+  F64(reading[trail[trail.size - 1] % 6]) / 4.0
 }
 
 fn expected_path(trail: Trail, history: History) -> List<Trail> {
@@ -237,9 +238,9 @@ fn expected_path(trail: Trail, history: History) -> List<Trail> {
 }
 
 // Makes a call whose outcome depends on every state and random number that it's given.
-fn make_call(edit filter: Filter<Int>, edit rng: Rng, step: Step) {
-  match step {
-    :weigh(reading) => _ = filter.step(edit rng, hop, x => quarters_score(reading, x))
+fn make_call(edit filter: Filter<Int>, edit rng: Rng, call: Call) {
+  match call {
+    :step(reading) => _ = filter.step(edit rng, hop, x => likelihood([x], reading).ln())
     :predict => _ = filter.predict(edit rng, hop)
     :refresh(plan) => _ = filter.refresh(
       edit rng,
@@ -247,20 +248,18 @@ fn make_call(edit filter: Filter<Int>, edit rng: Rng, step: Step) {
       (x, edit noise) => Candidate { state: hop(x, edit noise) },
       (x, earlier) => if earlier is some(previous) { -F64((x + previous) % 3) } else { 0.0 },
     )
-    :late(late) => _ = filter.weigh_late(late.age, x => quarters_score(late.reading, x))
+    :late(late) => _ = filter.weigh_late(late.age, x => likelihood([x], late.reading).ln())
   }
 }
 
 fn hop(x: Int, edit rng: Rng) -> Int { x + rng.below(100) }
-
-fn quarters_score(reading: [Quarters; 6], x: Int) -> F64 { (F64(reading[x % 6]) / 4.0).ln() }
 
 test "how much history is kept changes no guess and no weight" (
   size: Population,
   scheme: Scheme,
   threshold: Quarters,
   seed: Seed,
-  steps: List<Step>,
+  calls: List<Call>,
 ) {
   kept = each(0, 1, 3)
   options = Options { scheme, threshold: F64(threshold) / 4.0 }
@@ -268,22 +267,22 @@ test "how much history is kept changes no guess and no weight" (
   var whole = Filter.new(guesses, options), whole_rng = random.new(seed)
   var short = Filter.new(guesses, Options { ..options, history: :last_steps(kept) })
   var short_rng = random.new(seed)
-  for step in steps {
+  for call in calls {
     // A reading that's too old for one filter is given to neither.
-    if step is :late(late) and late.age >= short.path(short.heaviest()).size { continue }
-    make_call(edit whole, edit whole_rng, step) catch :ruled_out {
-      expect make_call(edit short, edit short_rng, step) fails :ruled_out
+    if call is :late(late) and late.age >= short.path(short.heaviest()).size { continue }
+    make_call(edit whole, edit whole_rng, call) catch :ruled_out {
+      expect make_call(edit short, edit short_rng, call) fails :ruled_out
       continue
     }
 
-    make_call(edit short, edit short_rng, step)
+    make_call(edit short, edit short_rng, call)
     expect short.weights() == whole.weights() and short.total_surprise == whole.total_surprise
     for guess in 0..size { expect short.state(guess) == whole.state(guess) }
   }
 }
 
 // With the whole history, the peak depends on the draws. It's from 6,200 to 9,300 over 100 seeds,
-// so a change in the draws can fail this test without a leak. The test above has the exact bound.
+// so a change in the draws can fail this test without a leak. `check_memory` has the exact bound.
 test "a long run keeps few of the 200,000 states that it makes" {
   (history, limit) =
     each((History.whole, 8000), (History.last_steps(5), 1200), (History.last_steps(0), 399))
