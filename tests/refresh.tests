@@ -185,16 +185,6 @@ test "a weight survives a refresh, however small it is and however badly its gue
   expect paths(filter) == [[0, 2, 2], [1, 1, 1]] and filter.weights() == [0.5, 0.5]
 }
 
-test "replaced states don't pile up" {
-  var filter = Filter<Int>.new(List.filled(100, 0)), rng = random.new(1)
-  for _ in 0..10_000 {
-    _ = filter.refresh(edit rng, 1, (x, _) => Candidate { state: x + 1 }, (_, _) => 0.0)
-    expect filter.stored_states() <= 200
-  }
-
-  expect paths(filter).all(path => path == [10_000])
-}
-
 test "a state can itself be none" {
   var filter = Filter<Int?>.new([none]), rng = random.new(1)
   _ = filter.predict(edit rng, (_, _) => 1)

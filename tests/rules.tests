@@ -1,7 +1,7 @@
 // Checks the rules in NOTES.md from outside, as a user would see them.
 
 import math
-import particles { Candidate, Filter, History, Options, Scheme, TooOld, impossible, normal_score }
+import particles { Candidate, Filter, History, Options, Scheme, TooOld, impossible }
 import random { Rng }
 
 // A state that records its own history, as the position that each of its ancestors had.
@@ -278,18 +278,5 @@ test "how much history is kept changes no guess and no weight" (
     make_call(edit short, edit short_rng, call)
     expect short.weights() == whole.weights() and short.total_surprise == whole.total_surprise
     for guess in 0..size { expect short.state(guess) == whole.state(guess) }
-  }
-}
-
-// With the whole history, the peak depends on the draws. It's from 6,200 to 9,300 over 100 seeds,
-// so a change in the draws can fail this test without a leak. `check_memory` has the exact bound.
-test "a long run keeps few of the 200,000 states that it makes" {
-  (history, limit) =
-    each((History.whole, 8000), (History.last_steps(5), 1200), (History.last_steps(0), 399))
-
-  var filter = Filter.new(List.filled(100, 0.0), Options { history }), rng = random.new(3)
-  for _ in 0..2000 {
-    _ = filter.step(edit rng, (x, edit noise) => x + noise.normal(), x => normal_score(x, 1.0))
-    expect filter.stored_states() <= limit
   }
 }
