@@ -14,7 +14,7 @@ pub type FamilyTree<State: Owned> {
   // The node that holds each guess's latest state. After `revise`, several guesses can share one.
   tips: List<Size>,
 
-  // How many ancestors are on a guess's path, at most. Its previous state is kept even if that's 0.
+  // How many ancestors are on a guess's path, at most. Its earlier state is kept even if that's 0.
   pub readonly depth: Size,
 
   // How many nodes were left by the last pruning.
@@ -26,7 +26,7 @@ pub type FamilyTree<State: Owned> {
 pub fn FamilyTree.new(take states: List<State>, depth: Size) -> FamilyTree<State> {
   claim result.size() == (old states).size and result.depth == depth
   claim every guess, state in old states { identical(result.line(guess), [state]) }
-  claim every guess in 0..result.size() { result.previous(guess) is none }
+  claim every guess in 0..result.size() { result.earlier(guess) is none }
 
   tips = List<Size>.filled_by(states.size, guess => guess)
   var nodes = List<Node<State>>()
@@ -48,15 +48,16 @@ pub fn FamilyTree.state(self, guess: Size) -> read State {
   @nodes[@tips[guess]].state
 }
 
-// Returns the state that a guess's latest one came after, whatever the depth. It's only none for a
-// guess that has never grown.
-pub fn FamilyTree.previous_state(self, guess: Size) -> read State? {
+// Returns the state that a guess's latest one came after, which is what a refresh's fit is given.
+// It's only none for a guess that has never grown. Unlike the ancestor of age 1, it's there even at
+// a depth of 0.
+pub fn FamilyTree.earlier_state(self, guess: Size) -> read State? {
   require guess < @size()
 
   claim if result is some(state) {
-    identical(some(state), @previous(guess))
+    identical(some(state), @earlier(guess))
   } else {
-    @previous(guess) is none
+    @earlier(guess) is none
   }
 
   parent = try @nodes[@tips[guess]].parent
@@ -64,7 +65,7 @@ pub fn FamilyTree.previous_state(self, guess: Size) -> read State? {
 }
 
 // Returns the state that's `age` places before the latest on a guess's path, if the path has one.
-pub fn FamilyTree.earlier_state(self, guess: Size, age: Size) -> read State? {
+pub fn FamilyTree.ancestor(self, guess: Size, age: Size) -> read State? {
   require guess < @size()
 
   spec path = @line(guess)
@@ -128,7 +129,7 @@ pub fn FamilyTree.grow(edit self, take children: List<Child<State>?>) {
 
   claim every guess, child in old children {
     if child is some(born) {
-      identical(@previous(guess), (old self).line(born.parent).last())
+      identical(@earlier(guess), (old self).line(born.parent).last())
     }
   }
 
@@ -180,7 +181,7 @@ pub fn FamilyTree.revise(edit self, sources: [Size?], take endings: List<State?>
   }
 
   claim every guess, source in sources {
-    identical(@previous(guess), (old self).previous(source else guess))
+    identical(@earlier(guess), (old self).earlier(source else guess))
   }
 
   var tips = List<Size>()
@@ -216,16 +217,16 @@ pub fn FamilyTree.revise(edit self, sources: [Size?], take endings: List<State?>
 pub fn FamilyTree.prune_if_due(edit self) {
   claim @size() == (old self).size() and @depth == old @depth
   claim every guess in 0..@size() { identical(@line(guess), (old self).line(guess)) }
-  claim every guess in 0..@size() { identical(@previous(guess), (old self).previous(guess)) }
+  claim every guess in 0..@size() { identical(@earlier(guess), (old self).earlier(guess)) }
 
   if @nodes.size >= 2 * @pruned_size { @prune() }
 }
 
-// Removes every node that's neither on a guess's path nor its previous state.
+// Removes every node that's neither on a guess's path nor its earlier state.
 fn FamilyTree.prune(edit self) {
   claim @size() == (old self).size() and @depth == old @depth
   claim every guess in 0..@size() { identical(@line(guess), (old self).line(guess)) }
-  claim every guess in 0..@size() { identical(@previous(guess), (old self).previous(guess)) }
+  claim every guess in 0..@size() { identical(@earlier(guess), (old self).earlier(guess)) }
 
   needs = @needs()
   places = compact(edit @nodes, needs)
@@ -245,6 +246,8 @@ fn FamilyTree.needs(self) -> List<Int> {
   claim result.size == @nodes.size and are_passed_up(@nodes, result, 0)
   claim every tip in @tips { result[tip] > max(@depth, 1) }
 
+  // A guess needs its own state, and as many before it as the depth allows. At a depth of 0 it
+  // still needs one of those, as its earlier state.
   var needs = List.filled(@nodes.size, 0)
   for tip in @tips { needs[tip] = max(@depth, 1) + 1 }
 
@@ -295,8 +298,8 @@ pub spec fn FamilyTree.line(self, guess: Int) -> [State] {
   lineage(@nodes, @tips[guess], @depth)
 }
 
-// What `previous_state` returns.
-pub spec fn FamilyTree.previous(self, guess: Int) -> State? {
+// What `earlier_state` returns.
+pub spec fn FamilyTree.earlier(self, guess: Int) -> State? {
   require 0 <= guess < @tips.size
 
   if @nodes[@tips[guess]].parent is some(parent) { some(@nodes[parent].state) } else { none }

@@ -18,17 +18,25 @@ test "a path has no more ancestors than the depth" {
   expect two_generations(0).path(0) == ["a2x"]
 }
 
-test "the earlier state is the last but one that the path shows" {
-  expect two_generations(each(1, 9)).earlier_state(0, age: 1) is some("a2")
-  expect two_generations(0).earlier_state(0, age: 1) is none
-  expect FamilyTree<Text>.new(["a"], 9).earlier_state(0, age: 1) is none
+test "the earlier state is the one that the latest came after, whatever the depth" {
+  depth = each(0, 1, 9)
+  var tree = two_generations(depth)
+  if each(false, true) { tree.prune() }
+  expect tree.earlier_state(0) is some("a2")
+  expect FamilyTree<Text>.new(["a"], depth).earlier_state(0) is none
 }
 
-test "a state of any age is found, as far back as the path goes" {
+test "the ancestor of age 1 is only found if it's on the path" {
+  expect two_generations(each(1, 9)).ancestor(0, age: 1) is some("a2")
+  expect two_generations(0).ancestor(0, age: 1) is none
+  expect FamilyTree<Text>.new(["a"], 9).ancestor(0, age: 1) is none
+}
+
+test "an ancestor of any age is found, as far back as the path goes" {
   tree = two_generations(9)
-  expect tree.earlier_state(1, age: 0) is some("a2y") and tree.earlier_state(1, age: 2) is some("a")
-  expect tree.earlier_state(1, age: 3) is none and tree.earlier_state(2, age: 2) is none
-  expect two_generations(1).earlier_state(1, age: 2) is none
+  expect tree.ancestor(1, age: 0) is some("a2y") and tree.ancestor(1, age: 2) is some("a")
+  expect tree.ancestor(1, age: 3) is none and tree.ancestor(2, age: 2) is none
+  expect two_generations(1).ancestor(1, age: 2) is none
 }
 
 test "replacing a last state leaves alone the guesses that shared it" {
@@ -91,13 +99,13 @@ test "it agrees with a whole copy of each guess's path" (depth: Depth, steps: Li
     for guess, path in paths {
       remembered = path.last_items(depth + 1)
       expect tree.path(guess) == remembered
-      expect tree.previous_state(guess) == path.get(path.size - 2)
+      expect tree.earlier_state(guess) == path.get(path.size - 2)
       for age in 0..=remembered.size {
-        expect tree.earlier_state(guess, age) == remembered.get(remembered.size - 1 - age)
+        expect tree.ancestor(guess, age) == remembered.get(remembered.size - 1 - age)
       }
     }
 
-    // No two states are equal, so this counts the nodes that are on a path, or are a previous
+    // No two states are equal, so this counts the nodes that are on a path, or are an earlier
     // state.
     needed = Set.of(paths.flat_map(path => path.last_items(depth + 1) + path.last_items(2))).size
     most_needed = max(most_needed, needed)

@@ -71,7 +71,7 @@ pub fn Filter.weigh_late_with_current<State: Owned, E>(
 
     // A ruled-out guess's path has stopped growing. Any other has one state for each step.
     if @weights.is_alive(guess) {
-      state = @tree.earlier_state(guess, age) else fail TooOld {}
+      state = @tree.ancestor(guess, age) else fail TooOld {}
       scores.push(score(state, @tree.state(guess)))
     } else {
       scores.push(impossible)

@@ -105,7 +105,7 @@ pub fn Filter.new(take guesses: List<State>, options: Options = Options {}) -> F
   }
 
   claim if succeeds {
-    every guess in 0..result.size() { result.tree.previous(guess) is none }
+    every guess in 0..result.size() { result.tree.earlier(guess) is none }
   }
 
   if guesses.is_empty() { fail NoGuesses {} }
@@ -340,7 +340,7 @@ spec fn Filter.descends_from(self, before: Filter<State>, report: Report) -> Boo
           and before.weights()[parent] != 0.0
           and (report.resampled or parent == guess)
           and identical(@line(guess), before.line_of_child(parent, @state(guess)))
-          and identical(@tree.previous(guess), before.line(parent).last())
+          and identical(@tree.earlier(guess), before.line(parent).last())
       } else {
         not report.resampled
           and before.weights()[guess] == 0.0

@@ -63,7 +63,7 @@ pub fn Filter.refresh<State: Owned, E>(
   claim if succeeds {
     every guess, origin in result.parents {
       if origin is some(parent) and not identical(@state(guess), before.state(parent)) {
-        fit(@state(guess), before.tree.previous_state(parent)).is_finite()
+        fit(@state(guess), before.tree.earlier_state(parent)).is_finite()
       }
     }
   }
@@ -94,7 +94,7 @@ pub fn Filter.refresh<State: Owned, E>(
 
       parent = origin else continue
       state = if moved[guess] is some(latest) { latest } else { @tree.state(parent) }
-      earlier = @tree.previous_state(parent)
+      earlier = @tree.earlier_state(parent)
       if round == 0 { fits[guess] = fit(state, earlier) }
 
       candidate = propose(state, edit rng)
@@ -133,7 +133,7 @@ spec fn Filter.is_refreshed_from(self, before: Filter<State>, report: RefreshRep
           and before.weights()[parent] != 0.0
           and (report.resampled or parent == guess)
           and identical(@line(guess), family_tree.ending_with(before.line(parent), @state(guess)))
-          and identical(@tree.previous(guess), before.tree.previous(parent))
+          and identical(@tree.earlier(guess), before.tree.earlier(parent))
       } else {
         not report.resampled
           and before.weights()[guess] == 0.0

@@ -13,11 +13,11 @@ spec fn Filter.are_fitted<State: Owned, E>(
   moved.size == parents.size and fits.size == parents.size and every guess, origin in parents {
     if origin is some(parent) and parent < @size() {
       if moved[guess] is some(state) {
-        fit(state, @tree.previous_state(parent)) returns score
+        fit(state, @tree.earlier_state(parent)) returns score
           and identical(score, fits[guess])
           and score.is_finite()
       } else if guess < known {
-        fit(@tree.state(parent), @tree.previous_state(parent)) returns score
+        fit(@tree.state(parent), @tree.earlier_state(parent)) returns score
           and identical(score, fits[guess])
       }
     } else {
