@@ -1,7 +1,7 @@
 // The guesses' states, and the states that they came from. An ancestor is stored once, however many
 // guesses descend from it, and nodes that no guess needs are pruned.
 
-part proofs/family_tree
+part specs/family_tree, proofs/family_tree
 
 type Node<State: Owned> { state: State, parent: Size? }
 
@@ -289,52 +289,4 @@ fn compact<State: Owned>(edit nodes: List<Node<State>>, needs: [Int]) -> List<Si
 
   nodes.truncate(kept)
   places
-}
-
-// What `path` returns.
-pub spec fn FamilyTree.line(self, guess: Int) -> [State] {
-  require 0 <= guess < @tips.size
-
-  lineage(@nodes, @tips[guess], @depth)
-}
-
-// What `earlier_state` returns.
-pub spec fn FamilyTree.earlier(self, guess: Int) -> State? {
-  require 0 <= guess < @tips.size
-
-  if @nodes[@tips[guess]].parent is some(parent) { some(@nodes[parent].state) } else { none }
-}
-
-// A child's path: its parent's, cut to the last `depth` states, and then its own state.
-pub spec fn extended<State: Exact>(path: [State], state: State, depth: Int) -> [State] {
-  require depth >= 0
-
-  path[max(0, path.size - depth)..] + [state]
-}
-
-// A path whose last state has been replaced.
-pub spec fn ending_with<State: Exact>(path: [State], state: State) -> [State] {
-  require path.size >= 1
-
-  path[..path.size - 1] + [state]
-}
-
-// A node's state, after those of up to `depth` of its ancestors.
-spec fn lineage<State: Owned>(nodes: [Node<State>], at: Int, depth: Int) -> [State] {
-  require 0 <= at < nodes.size and depth >= 0
-  decreases depth
-
-  claim 1 <= result.size <= depth + 1
-
-  if depth > 0 and nodes[at].parent is some(parent) and parent < at {
-    lineage(nodes, parent, depth - 1) + [nodes[at].state]
-  } else {
-    [nodes[at].state]
-  }
-}
-
-spec fn parents_come_first<State: Owned>(nodes: [Node<State>]) -> Bool {
-  every at, node in nodes {
-    if node.parent is some(parent) { parent < at }
-  }
 }

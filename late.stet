@@ -85,31 +85,3 @@ pub fn Filter.weigh_late_with_current<State: Owned, E>(
   @total_surprise += update.surprise
   update.surprise
 }
-
-// The state that's `age` places from the end of a guess's path.
-internal spec fn Filter.ancestor(self, guess: Int, age: Size) -> State? {
-  require 0 <= guess < @size()
-
-  @line(guess).get(@line(guess).size - 1 - age)
-}
-
-// Whether each of these is the score of its guess's ancestor and current state, or impossible for a
-// ruled-out guess.
-spec fn Filter.are_late_scores<State: Owned, E>(
-  self,
-  scores: [F64],
-  age: Size,
-  score: fn(State, State) -> F64 fails E,
-) -> Bool {
-  require scores.size <= @size()
-
-  every guess, given in scores {
-    if @weights()[guess] == 0.0 {
-      given == impossible
-    } else {
-      @ancestor(guess, age) is some(state)
-        and score(state, @state(guess)) returns due
-        and identical(given, due)
-    }
-  }
-}

@@ -5,7 +5,7 @@
 
 pub module
 
-part estimates, late, refresh, proofs/refresh
+part estimates, late, refresh, specs/particles
 
 import math
 import random { Rng }
@@ -294,129 +294,4 @@ fn Filter.resampled_parents(self, edit rng: Rng) -> List<Size?> {
 // Without resampling, each guess that isn't ruled out has one child.
 fn Filter.surviving_parents(self) -> List<Size?> {
   List<Size?>.filled_by(@size(), guess => if @weights.is_alive(guess) { guess } else { none })
-}
-
-// What `path` returns, for claims.
-pub spec fn Filter.line(self, guess: Int) -> [State] {
-  require 0 <= guess < @size()
-
-  @tree.line(guess)
-}
-
-// The parent's path, cut to the length of the history, and then the child's state.
-pub spec fn Filter.line_of_child(self, parent: Int, child: State) -> [State] {
-  require 0 <= parent < @size()
-
-  family_tree.extended(@line(parent), child, remembered_steps(@options.history))
-}
-
-// No list can be longer than the largest Size, so `whole` never cuts a path.
-spec fn remembered_steps(history: History) -> Int {
-  if history is :last_steps(steps) { steps } else { Size.largest() }
-}
-
-// Whether the guesses with weight have equally long paths, so that an age means one moment to all.
-spec fn are_in_step<State: Owned>(tree: FamilyTree<State>, shares: [F64]) -> Bool {
-  shares.size == tree.size() and every a in 0..shares.size {
-    every b in 0..shares.size {
-      if shares[a] != 0.0 and shares[b] != 0.0 { tree.line(a).size == tree.line(b).size }
-    }
-  }
-}
-
-// When resampling is due. This is kept apart from `needs_resampling`, which it checks.
-spec fn Filter.is_below_threshold(self) -> Bool {
-  @effective_size() / F64(@size()) < @options.threshold
-}
-
-// Whether the report says truly where each guess came from. Either it's the child of a guess that
-// had weight, and extends that one's path, or it was already ruled out and has stayed as it was.
-spec fn Filter.descends_from(self, before: Filter<State>, report: Report) -> Bool {
-  report.parents.size == @size()
-    and before.size() == @size()
-    and every guess, origin in report.parents {
-      if origin is some(parent) {
-        parent < @size()
-          and before.weights()[parent] != 0.0
-          and (report.resampled or parent == guess)
-          and identical(@line(guess), before.line_of_child(parent, @state(guess)))
-          and identical(@tree.earlier(guess), before.line(parent).last())
-      } else {
-        not report.resampled
-          and before.weights()[guess] == 0.0
-          and @weights()[guess] == 0.0
-          and identical(@line(guess), before.line(guess))
-      }
-    }
-}
-
-// Whether each child's state is one that `advance` makes from its parent's.
-spec fn Filter.is_advanced_from<State: Owned, E>(
-  self,
-  before: Filter<State>,
-  parents: [Size?],
-  advance: fn(State, edit Rng) -> State fails E,
-) -> Bool {
-  every guess, origin in parents {
-    if origin is some(parent) { can_lead_to(advance, before.state(parent), @state(guess)) }
-  }
-}
-
-spec fn can_lead_to<State: Owned, E>(
-  advance: fn(State, edit Rng) -> State fails E,
-  parent: State,
-  child: State,
-) -> Bool {
-  any rng: Rng {
-    advanced(advance, parent, rng) returns state and identical(state, child)
-  }
-}
-
-// This is for claims, which can't make a call that edits its argument.
-fn advanced<State: Owned, E>(
-  advance: fn(State, edit Rng) -> State fails E,
-  state: State,
-  take rng: Rng,
-) -> State fails E {
-  advance(state, edit rng)
-}
-
-// Whether each guess has a number of children that the scheme allows for its weight.
-spec fn Filter.is_fair(self, parents: [Size?]) -> Bool {
-  tickets = @weights.tickets()
-  every guess in 0..@size() {
-    resampling.is_within_bounds(@options.scheme, tickets, guess, child_count(parents, guess))
-  }
-}
-
-// Whether each guess has just the children that the scheme draws for it from this generator. The
-// bounds alone don't show that, since systematic resampling meets those of every scheme.
-spec fn Filter.is_drawn_from(self, rng: Rng, parents: [Size?]) -> Bool {
-  counts = resampling.draw(@options.scheme, @weights.tickets(), rng).counts
-  every guess, count in counts { child_count(parents, guess) == count }
-}
-
-spec fn child_count(parents: [Size?], guess: Int) -> Int {
-  parents.count(origin => origin is some(parent) and parent == guess)
-}
-
-// The generator as the next step's resampling leaves it, if that's due.
-internal spec fn Filter.rng_after_resampling(self, rng: Rng) -> Rng {
-  if @is_below_threshold() {
-    resampling.draw(@options.scheme, @weights.tickets(), rng).rng
-  } else {
-    rng
-  }
-}
-
-// Whether the next step will give this guess a child, if it starts from this generator.
-internal spec fn Filter.will_have_child(self, guess: Int, rng: Rng) -> Bool {
-  require 0 <= guess < @size()
-
-  if @is_below_threshold() {
-    resampling.draw(@options.scheme, @weights.tickets(), rng).counts.get(guess) is some(count)
-      and count > 0
-  } else {
-    @weights()[guess] != 0.0
-  }
 }

@@ -121,30 +121,3 @@ fn should_take(edit rng: Rng, own_fit: F64, candidate_fit: F64, correction: F64)
 
   rng.chance(weights.chance_of_taking(own_fit, candidate_fit, correction))
 }
-
-// Whether the report says truly where each guess came from. Either it has the path of a guess that
-// had weight, in all but the last state, or it was already ruled out and has stayed as it was.
-spec fn Filter.is_refreshed_from(self, before: Filter<State>, report: RefreshReport) -> Bool {
-  report.parents.size == @size()
-    and before.size() == @size()
-    and every guess, origin in report.parents {
-      if origin is some(parent) {
-        parent < @size()
-          and before.weights()[parent] != 0.0
-          and (report.resampled or parent == guess)
-          and identical(@line(guess), family_tree.ending_with(before.line(parent), @state(guess)))
-          and identical(@tree.earlier(guess), before.tree.earlier(parent))
-      } else {
-        not report.resampled
-          and before.weights()[guess] == 0.0
-          and identical(@line(guess), before.line(guess))
-      }
-    }
-}
-
-// How many guesses don't have the state of the guess that they came from.
-spec fn Filter.changed_states(self, before: Filter<State>, parents: [Size?]) -> Int {
-  range_list(0, @size()).count(guess => {
-    not identical(@state(guess), before.state(parents[guess] else guess))
-  })
-}

@@ -16,39 +16,6 @@ proof fn child_extends_parent<State: Owned>(nodes: [Node<State>], at: Int, depth
   }
 }
 
-// Whether each node from `start` on has passed what it needs to its parent.
-spec fn are_passed_up<State: Owned>(nodes: [Node<State>], needs: [Int], start: Int) -> Bool {
-  require needs.size == nodes.size, start >= 0
-
-  every at in start..nodes.size {
-    if needs[at] > 1 and nodes[at].parent is some(parent) and parent < at {
-      needs[parent] >= needs[at] - 1
-    }
-  }
-}
-
-// Whether each needed node that has a place is found there, and still linked to a needed parent.
-spec fn are_moved<State: Owned>(
-  nodes: [Node<State>],
-  moved: [Node<State>],
-  needs: [Int],
-  places: [Size],
-) -> Bool {
-  require places.size <= nodes.size, needs.size == nodes.size
-
-  every at, place in places {
-    if needs[at] > 0 {
-      place < moved.size
-        and identical(moved[place].state, nodes[at].state)
-        and if nodes[at].parent is some(parent) and parent < at and needs[parent] > 0 {
-          moved[place].parent == some(places[parent])
-        } else {
-          moved[place].parent is none
-        }
-    }
-  }
-}
-
 proof fn compacting_keeps_lineage<State: Owned>(
   nodes: [Node<State>],
   moved: [Node<State>],
