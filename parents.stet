@@ -2,6 +2,23 @@
 
 part of particles
 
+// The guesses that a step or a refresh works from. It's kept apart from the filter, which mustn't
+// change until the call can no longer fail.
+type Selection {
+  parents: List<Size?>,
+
+  // Resampling evens out the weights. Without it this is none, which saves copying the filter's.
+  new_weights: Weights?,
+}
+
+fn Filter.resample_if_due(self, edit rng: Rng) -> Selection {
+  if @needs_resampling() {
+    Selection { parents: @resampled_parents(edit rng), new_weights: Weights.equal(@size()) }
+  } else {
+    Selection { parents: @surviving_parents(), new_weights: none }
+  }
+}
+
 fn Filter.resampled_parents(self, edit rng: Rng) -> List<Size?> {
   claim result.size == @size()
   claim every origin in result {

@@ -73,8 +73,8 @@ pub fn Filter.refresh<State: Owned, E>(
       and result.tried == rounds * result.parents.count(origin => origin is not none)
   }
 
-  resampled = @needs_resampling()
-  parents = if resampled { @resampled_parents(edit rng) } else { @surviving_parents() }
+  Selection { parents, new_weights } = @resample_if_due(edit rng)
+  resampled = new_weights is not none
 
   // A state may not be copyable, so a guess reads its parent's until it takes a candidate.
   var moved = List<State?>.filled_by(@size(), _ => none), fits = List.filled(@size(), impossible)
@@ -109,7 +109,7 @@ pub fn Filter.refresh<State: Owned, E>(
   }
 
   // Nothing has changed so far, and nothing fails from here on.
-  if resampled { @weights = Weights.equal(@size()) }
+  if take new_weights is some(even) { @weights = even }
   @tree.revise(parents, moved)
   @tree.prune_if_due()
   RefreshReport { resampled, parents, tried, taken }

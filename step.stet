@@ -57,8 +57,8 @@ pub fn Filter.step<State: Owned, E>(
     }
   }
 
-  resampled = @needs_resampling()
-  parents = if resampled { @resampled_parents(edit rng) } else { @surviving_parents() }
+  Selection { parents, new_weights } = @resample_if_due(edit rng)
+  resampled = new_weights is not none
 
   // So the loop below scores a child of every guess that's due one.
   prove every guess in 0..@size() {
@@ -89,7 +89,7 @@ pub fn Filter.step<State: Owned, E>(
     }
   }
 
-  update = if resampled { Weights.equal(@size()).updated(scores) } else { @weights.updated(scores) }
+  update = (new_weights else @weights).updated(scores)
 
   // Nothing has changed so far, and nothing fails from here on.
   @weights = take update.weights
