@@ -49,7 +49,8 @@ pub fn Filter.refresh<State: Owned, E>(
   claim if fails { identical(self, before) }
   claim identical(@options, before.options) and identical(@total_surprise, before.total_surprise)
   claim if succeeds { result.resampled == before.is_below_threshold() }
-  claim if succeeds { @is_refreshed_from(before, result) }
+  claim if succeeds { @descends_from(before, result.parents, result.resampled) }
+  claim if succeeds { @keeps_ancestors(before, result.parents) }
   claim if succeeds and result.resampled { before.is_fair(result.parents) }
   claim if succeeds and result.resampled { before.is_drawn_from(old rng, result.parents) }
   claim if succeeds and result.resampled {

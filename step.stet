@@ -32,7 +32,8 @@ pub fn Filter.step<State: Owned, E>(
   claim if fails { identical(self, before) }
   claim identical(@options, before.options)
   claim if succeeds { result.resampled == before.is_below_threshold() }
-  claim if succeeds { @descends_from(before, result) }
+  claim if succeeds { @descends_from(before, result.parents, result.resampled) }
+  claim if succeeds { @extends_paths(before, result.parents) }
   claim if succeeds { @is_advanced_from(before, result.parents, advance) }
   claim if succeeds and result.resampled { before.is_fair(result.parents) }
   claim if succeeds and result.resampled { before.is_drawn_from(old rng, result.parents) }
@@ -120,7 +121,8 @@ pub fn Filter.predict<State: Owned, E>(
   claim if fails { identical(self, before) }
   claim identical(@options, before.options)
   claim if succeeds { result.resampled == before.is_below_threshold() }
-  claim if succeeds { @descends_from(before, result) }
+  claim if succeeds { @descends_from(before, result.parents, result.resampled) }
+  claim if succeeds { @extends_paths(before, result.parents) }
   claim if succeeds { @is_advanced_from(before, result.parents, advance) }
   claim if succeeds and result.resampled { before.is_fair(result.parents) }
   claim if succeeds and result.resampled { before.is_drawn_from(old rng, result.parents) }

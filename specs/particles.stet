@@ -36,25 +36,34 @@ spec fn Filter.is_below_threshold(self) -> Bool {
   @effective_size() / F64(@size()) < @options.threshold
 }
 
-// Whether the report says truly where each guess came from. Either it's the child of a guess that
-// had weight, and extends that one's path, or it was already ruled out and has stayed as it was.
-spec fn Filter.descends_from(self, before: Filter<State>, report: Report) -> Bool {
-  report.parents.size == @size()
-    and before.size() == @size()
-    and every guess, origin in report.parents {
-      if origin is some(parent) {
-        parent < @size()
-          and before.weights()[parent] != 0.0
-          and (report.resampled or parent == guess)
-          and identical(@line(guess), before.line_of_child(parent, @state(guess)))
-          and identical(@tree.earlier(guess), before.line(parent).last())
-      } else {
-        not report.resampled
-          and before.weights()[guess] == 0.0
-          and @weights()[guess] == 0.0
-          and identical(@line(guess), before.line(guess))
-      }
+// Whether a report says truly where each guess came from. Either its parent had weight, or it was
+// already ruled out and has stayed as it was.
+spec fn Filter.descends_from(
+  self,
+  before: Filter<State>,
+  parents: [Size?],
+  resampled: Bool,
+) -> Bool {
+  parents.size == @size() and before.size() == @size() and every guess, origin in parents {
+    if origin is some(parent) {
+      parent < @size() and before.weights()[parent] != 0.0 and (resampled or parent == guess)
+    } else {
+      not resampled
+        and before.weights()[guess] == 0.0
+        and @weights()[guess] == 0.0
+        and identical(@line(guess), before.line(guess))
     }
+  }
+}
+
+// Whether each child has added one state to its parent's path, as in a step.
+spec fn Filter.extends_paths(self, before: Filter<State>, parents: [Size?]) -> Bool {
+  every guess, origin in parents {
+    if origin is some(parent) {
+      identical(@line(guess), before.line_of_child(parent, @state(guess)))
+        and identical(@tree.earlier(guess), before.line(parent).last())
+    }
+  }
 }
 
 // Whether each child's state is one that `advance` makes from its parent's.
@@ -128,24 +137,14 @@ internal spec fn Filter.will_have_child(self, guess: Int, rng: Rng) -> Bool {
   }
 }
 
-// Whether the report says truly where each guess came from. Either it has the path of a guess that
-// had weight, in all but the last state, or it was already ruled out and has stayed as it was.
-spec fn Filter.is_refreshed_from(self, before: Filter<State>, report: RefreshReport) -> Bool {
-  report.parents.size == @size()
-    and before.size() == @size()
-    and every guess, origin in report.parents {
-      if origin is some(parent) {
-        parent < @size()
-          and before.weights()[parent] != 0.0
-          and (report.resampled or parent == guess)
-          and identical(@line(guess), family_tree.ending_with(before.line(parent), @state(guess)))
-          and identical(@tree.earlier(guess), before.tree.earlier(parent))
-      } else {
-        not report.resampled
-          and before.weights()[guess] == 0.0
-          and identical(@line(guess), before.line(guess))
-      }
+// Whether each child has its parent's path in all but the last state, as in a refresh.
+spec fn Filter.keeps_ancestors(self, before: Filter<State>, parents: [Size?]) -> Bool {
+  every guess, origin in parents {
+    if origin is some(parent) {
+      identical(@line(guess), family_tree.ending_with(before.line(parent), @state(guess)))
+        and identical(@tree.earlier(guess), before.tree.earlier(parent))
     }
+  }
 }
 
 // How many guesses don't have the state of the guess that they came from.
