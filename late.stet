@@ -24,17 +24,8 @@ pub fn Filter.weigh_late<State: Owned, E>(
 
   claim if fails { identical(self, before) }
   claim identical(@tree, before.tree) and identical(@options, before.options)
-  claim if succeeds { identical(@total_surprise, before.total_surprise + result) }
-
-  // The weights get one update, from the scores of the states at that age.
   claim if succeeds {
-    any scores: List<F64> {
-      scores.size == @size()
-        and before.are_late_scores(scores, age, (state, _) => score(state))
-        and before.weights.updated(scores) returns update
-        and identical(@weights, update.weights)
-        and identical(result, update.surprise)
-    }
+    @is_weighed_late(before, age, (state, _) => score(state), result)
   }
 
   @weigh_late_with_current(age, (state, _) => score(state))
@@ -52,18 +43,7 @@ pub fn Filter.weigh_late_with_current<State: Owned, E>(
 
   claim if fails { identical(self, before) }
   claim identical(@tree, before.tree) and identical(@options, before.options)
-  claim if succeeds { identical(@total_surprise, before.total_surprise + result) }
-
-  // The weights get one update, from the scores of each guess's two states.
-  claim if succeeds {
-    any scores: List<F64> {
-      scores.size == @size()
-        and before.are_late_scores(scores, age, score)
-        and before.weights.updated(scores) returns update
-        and identical(@weights, update.weights)
-        and identical(result, update.surprise)
-    }
-  }
+  claim if succeeds { @is_weighed_late(before, age, score, result) }
 
   var scores = List<F64>()
   for guess in 0..@size() {

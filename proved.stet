@@ -114,8 +114,14 @@ pub fn refresh_with_fits(
   )
 }
 
-// Takes in a late reading, in which each state has the score that the list gives it.
-pub fn weigh_late_with_scores(edit filter: Filter<u8>, age: Size, scores: [F64; 256]) -> F64 {
+// Takes in a late reading by either call. The list scores the state at that age or, for a score
+// that takes the current state too, the distance between the two.
+pub fn late_reading_with_scores(
+  edit filter: Filter<u8>,
+  age: Size,
+  scores: [F64; 256],
+  takes_current: Bool,
+) -> F64 {
   spec before = old filter
 
   // No path changes, and no guess that's ruled out comes back.
@@ -135,7 +141,10 @@ pub fn weigh_late_with_scores(edit filter: Filter<u8>, age: Size, scores: [F64; 
 
   claim if fails :ruled_out {
     every guess, weight in before.weights() {
-      weight == 0.0 or (before.ancestor(guess, age) is some(state) and scores[state] == impossible)
+      if weight != 0.0 {
+        before.ancestor(guess, age) is some(past)
+          and scores[if takes_current { before.state(guess) -% past } else { past }] == impossible
+      }
     }
   }
 
@@ -145,54 +154,19 @@ pub fn weigh_late_with_scores(edit filter: Filter<u8>, age: Size, scores: [F64; 
   claim if succeeds {
     every guess, weight in before.weights() {
       if weight != 0.0 {
-        before.ancestor(guess, age) is some(state)
-          and scores[state] < F64.infinity()
-          and (filter.weights()[guess] == 0.0) == (scores[state] == impossible)
+        before.ancestor(guess, age) is some(past) and {
+          score = scores[if takes_current { before.state(guess) -% past } else { past }]
+          score < F64.infinity() and (filter.weights()[guess] == 0.0) == (score == impossible)
+        }
       }
     }
   }
 
-  filter.weigh_late(age, state => scores[state])
-}
-
-// The same laws hold for a score of two states. Here the list scores the distance between them.
-pub fn weigh_late_with_distances(edit filter: Filter<u8>, age: Size, scores: [F64; 256]) -> F64 {
-  spec before = old filter
-
-  claim every guess in 0..filter.size() {
-    filter.line(guess) == before.line(guess)
-      and (before.weights()[guess] != 0.0 or filter.weights()[guess] == 0.0)
+  if takes_current {
+    filter.weigh_late_with_current(age, (past, current) => scores[current -% past])
+  } else {
+    filter.weigh_late(age, past => scores[past])
   }
-
-  claim (fails TooOld)
-    == any guess, weight in before.weights() { weight != 0.0 and age >= before.line(guess).size }
-
-  claim if scores.all(score => score < F64.infinity()) {
-    succeeds or fails TooOld or fails :ruled_out
-  }
-
-  claim if fails :ruled_out {
-    every guess, weight in before.weights() {
-      if weight != 0.0 {
-        before.ancestor(guess, age) is some(past)
-          and scores[before.state(guess) -% past] == impossible
-      }
-    }
-  }
-
-  claim if succeeds { filter.weights().any(weight => weight != 0.0) }
-  claim if succeeds {
-    every guess, weight in before.weights() {
-      if weight != 0.0 {
-        before.ancestor(guess, age) is some(past)
-          and scores[before.state(guess) -% past] < F64.infinity()
-          and (filter.weights()[guess] == 0.0)
-            == (scores[before.state(guess) -% past] == impossible)
-      }
-    }
-  }
-
-  filter.weigh_late_with_current(age, (past, current) => scores[current -% past])
 }
 
 pub data Stuck {}
@@ -213,7 +187,7 @@ pub fn refresh_with_failures(edit filter: Filter<Int>, edit rng: Rng, rounds: Si
   )
 }
 
-pub fn weigh_late_with_failures(edit filter: Filter<Int>, age: Size) {
+pub fn late_reading_with_failures(edit filter: Filter<Int>, age: Size) {
   _ = filter.weigh_late(age, state => if state == 0 { fail Stuck {} } else { 0.0 })
 }
 

@@ -187,6 +187,24 @@ internal spec fn Filter.ancestor(self, guess: Int, age: Size) -> State? {
   @line(guess).get(@line(guess).size - 1 - age)
 }
 
+// Whether the weights have had one update, from the scores at that age, and its surprise has been
+// added to the total.
+spec fn Filter.is_weighed_late<State: Owned, E>(
+  self,
+  before: Filter<State>,
+  age: Size,
+  score: fn(State, State) -> F64 fails E,
+  surprise: F64,
+) -> Bool {
+  identical(@total_surprise, before.total_surprise + surprise) and any scores: List<F64> {
+    scores.size == @size()
+      and before.are_late_scores(scores, age, score)
+      and before.weights.updated(scores) returns update
+      and identical(@weights, update.weights)
+      and identical(surprise, update.surprise)
+  }
+}
+
 // Whether each of these is the score of its guess's ancestor and current state, or impossible for a
 // ruled-out guess.
 spec fn Filter.are_late_scores<State: Owned, E>(
