@@ -1,16 +1,17 @@
-// Laws about which readings a step accepts, where it moves the guesses, and which random numbers it
-// uses, and about when a refresh or a late reading succeeds. This file is only here for its proofs,
-// and the package's users can't import it.
+// A generic function's claims are only proved for the types and closures that something passes it.
+// So this file calls the filter with scores of every kind, and with closures that can fail. Each
+// caller is needed for that, even if it has no claims of its own.
+//
+// The claims here are the laws that depend on what a closure does, such as when a call succeeds.
+// The package's users can't import this file.
 
 import random { Rng }
 import ./particles { Candidate, Filter, RefreshReport, Report, TooOld, impossible }
 
 // Makes a step with any moves at all, in which each state has the score that the list gives it.
 pub fn step_with_scores(edit filter: Filter<u8>, edit rng: Rng, scores: [F64; 256]) -> Report {
-  // A reading that rules out every state is reported, and changes nothing.
-  claim if scores.all(score => score == impossible) {
-    fails :ruled_out and identical(filter, old filter)
-  }
+  // A reading that rules out every state is reported.
+  claim if scores.all(score => score == impossible) { fails :ruled_out }
 
   // A reading that rules out none is accepted.
   claim if scores.all(score => score.is_finite()) { succeeds }
@@ -24,16 +25,8 @@ pub fn step_with_scores(edit filter: Filter<u8>, edit rng: Rng, scores: [F64; 25
 
   claim if scores.all(score => score < F64.infinity()) { succeeds or fails :ruled_out }
 
-  // An accepted reading leaves some guess with weight, and takes it from just those that it rules
-  // out.
+  // An accepted reading leaves some guess with weight.
   claim if succeeds { filter.weights().any(weight => weight != 0.0) }
-  claim if succeeds {
-    every guess, parent in result.parents {
-      if parent is not none {
-        (filter.weights()[guess] == 0.0) == (scores[filter.state(guess)] == impossible)
-      }
-    }
-  }
 
   filter.step(
     edit rng,
@@ -96,15 +89,6 @@ pub fn refresh_with_fits(
   // Only a bad fit or correction fails a refresh. Impossible ones don't, even if they all are.
   claim succeeds or fails :bad_score
   claim if fits.all(fit => fit < F64.infinity()) and correction < F64.infinity() { succeeds }
-
-  // No guess is moved to a state that I've called impossible.
-  claim if succeeds {
-    every guess, origin in result.parents {
-      if fits[filter.state(guess)] == impossible {
-        filter.state(guess) == (old filter).state(origin else guess)
-      }
-    }
-  }
 
   filter.refresh(
     edit rng,
@@ -171,8 +155,7 @@ pub fn late_reading_with_scores(
 
 pub data Stuck {}
 
-// A generic claim is only proved for the closures that it's given, so this gives some that can
-// fail.
+// These three pass closures that can fail.
 pub fn step_and_predict_with_failures(edit filter: Filter<Int>, edit rng: Rng) {
   _ = filter.step(edit rng, move_or_fail, state => if state == 0 { fail Stuck {} } else { 0.0 })
   _ = filter.predict(edit rng, move_or_fail)
