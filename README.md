@@ -73,9 +73,10 @@ A refresh first resamples, if that's due. In each round, each guess with weight 
 **A fit has to include everything that makes the state more or less probable,** as a logarithm. The guesses drift toward whatever fit you give, so they forget what it leaves out.
 - For a constant, add the score of the starting belief and those of *all* the readings so far, and ignore the earlier state.
 - For a state that moves, add the score of the move from the earlier state and those of the latest step's readings, including any that came late. In the first example that's `normal_score(position - previous - 1.0, 0.3) + normal_score(reading - position, 0.5)`, where `earlier is some(previous)`.
+- For a constant inside a moving state, that fit isn't enough: it turned a speed of 0.95 ± 0.22 into 0.98 ± 1.23. Add the starting belief, and every move and reading that depends on the constant. Totals that you keep in the state can supply those. Say that the speed starts as standard normal, and 20 steps each add it and unit noise to a position that starts at 0. The position is the total of the moves, so the fit for moving the speed is `normal_score(speed, 1.0) + position * speed - 10.0 * speed * speed`.
 - The earlier state is a `read State?`. It's none before the first step, when the fit is the score of the starting belief plus those of any readings that you've passed to `weigh_late`. Once a step has been made, it's always the true earlier state, even with `:last_steps(0)`.
 
-**A lopsided proposal needs a `correction`** in its `Candidate`: the logarithm of the chance of proposing the way back over that of the way there. It's 0 if you leave it out. To tune a proposal, look at the report. If hardly any of the candidates `tried` are `taken`, make smaller moves, and if nearly all are, make larger ones. When a sharp reading leaves just one guess, the filter's own spread is next to 0, so size the moves by the sensor's noise instead.
+**A lopsided proposal needs a `correction`** in its `Candidate`: the logarithm of the chance of proposing the way back over that of the way there. It's 0 if you leave it out. To tune a proposal, look at the report. If hardly any of the candidates `tried` are `taken`, make smaller moves, and if nearly all are, make larger ones. When a sharp reading leaves just one guess, the filter's own spread is next to 0, so size some moves by the sensor's noise, and mix in larger ones that can reach the reading. With 1,000 guesses, a unit random walk, noise of 0.001 and 30 rounds, small moves alone left an error of 4.4 times the noise. With half of the moves at 0.1, it was 1.1 times.
 
 ## Late readings
 `weigh_late` takes a reading's age, which is how many steps ago it was taken, and a score. Each guess is scored on the state that it descends from at that time. Only the weights and `total_surprise` change, and the next step or refresh decides whether to resample.

@@ -193,6 +193,37 @@ test "a refresh recovers the spread after a sharp reading" {
 
 fn wander(x: F64, edit rng: Rng) -> F64 { x + rng.normal() }
 
+// This follows the README's advice. No filter could do better than the sensor's own noise. A
+// rare jump lands far from every guess, and it takes more than 30 rounds to reach that.
+test "with some larger moves mixed in, refreshes keep up with a sharp sensor" {
+  set_time_limit(120s)
+  (rounds, longest_jump) = each((Size(30), 2.5), (Size(100), F64.infinity()))
+  var filter = Filter.new(List.filled(1000, 0.0)), rng = random.new(1), world = random.new(2)
+  var truth = 0.0, errors = List<F64>()
+  for _ in 0..200 {
+    jump = world.normal()
+    truth += jump
+    reading = truth + 0.001 * world.normal()
+    _ = filter.step(edit rng, wander, x => normal_score(reading - x, 0.001))
+    _ = filter.refresh(
+      edit rng,
+      rounds,
+      (x, edit noise) => {
+        size = if noise.chance(0.5) { 0.1 } else { 0.001 }
+        Candidate { state: x + size * noise.normal() }
+      },
+      (x, earlier) => {
+        previous = earlier else panic("there has been a step")
+        normal_score(x - previous, 1.0) + normal_score(reading - x, 0.001)
+      },
+    )
+
+    if jump.abs() < longest_jump { errors.push(filter.mean(x => x) - truth) }
+  }
+
+  expect (math.dot(errors, errors) / F64(errors.size)).sqrt() < 0.0013
+}
+
 // Makes ten steps that each add 1 and unit noise, and then a refresh.
 fn drifted_and_refreshed(history: History) -> Filter<F64> {
   var rng = random.new(1)
