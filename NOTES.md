@@ -16,19 +16,12 @@ None.
 10. How much history I keep never changes the guesses or the weights that a step or a refresh gives.
 
 ## Other rules
-- The resampling that a reading calls for opens the next step or refresh, unless a late reading has evened the weights out again. Until then, estimates come from the weighted guesses.
-- A guess with zero weight keeps its place, its last state and its path until the next resampling. No step or refresh passes it to the caller's functions. A late reading skips it too, so its shorter path never makes a reading too old.
-- A weight that's too small for an F64 is shown as the smallest normal one (about 2e-308), so 0 always means "ruled out", in a `probability` too. Its true size is remembered: `mean` and `variance` use that, and the guess can catch up until resampling drops it.
-- Each weight is remembered as one F64, the logarithm of its ratio to the heaviest. So guesses that fall far behind blur together: each step can change their ratio by 0.01% at 1e12 behind, by several percent at 1e15, and beyond that it's lost. That never disturbs the guesses that are ahead.
-- A reading is judged against the guesses that the step advanced. If the step resampled, a light guess that was dropped can't save it, though the failed step leaves that guess its weight.
-- A failed step or refresh leaves the filter unchanged, but the caller's generator has moved on, so a second try draws other numbers.
-- A bad score fails the step even if other guesses' scores are good.
-- `predict` resamples if that's due, like any step.
+- Estimates come from the weighted guesses, even when resampling is due.
+- A guess with zero weight keeps its number until the next resampling.
+- A failed step or refresh doesn't rewind the caller's generator, so a second try draws other numbers.
+- From the same generator, a step, `predict` and a refresh give each guess the same number of children. A step draws nothing but what resampling and `advance` draw.
 - A refresh finishes each round, in the order of the guesses, before it starts the next.
 - A refresh asks for each guess's own fit once, in the first round, and for each candidate's once. With 0 rounds it calls neither function.
-- A bad fit or correction fails the refresh even if the candidate couldn't have been taken. So does a bad fit of a guess's own state.
-- With `:last_steps(n)`, an age above n is always too old, even if that state hasn't been pruned yet, or is kept for a fit.
+- A bad fit or correction fails the refresh even if the candidate couldn't have been taken. So does a bad fit of a guess's own state. Impossible fits never fail it.
 - A late reading calls its score once for each guess with weight, in their order, even if several share the ancestor. One that's too old never calls it.
-- A late reading is judged against the guesses that have weight now. An ancestor whose line has died out can't save it.
-- Dead branches and replaced states are pruned in batches, whenever the tree has doubled, so an occasional step or refresh takes longer.
-- Estimates never pass a ruled-out guess to the caller's function. A live guess's NaN makes the estimate NaN.
+- A NaN from a guess with weight makes an estimate NaN.

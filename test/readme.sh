@@ -1,5 +1,6 @@
 #!/bin/sh
-# Runs the README's examples as they're shown, in a program that adds this package.
+# Runs the README's examples as they're shown, in a program that adds this package. Each must
+# print just what's in the text block that follows it.
 set -eu
 
 package=$PWD
@@ -9,15 +10,14 @@ cd "$program"
 cp "$package/package.stet" .
 stet add "$package" local/particles
 
-awk '/^```/ { file = /stet/ ? "example" ++count ".stet" : ""; next } file { print > file }' \
-  "$package/README.md"
+awk '
+  /^```stet/ { file = "example" ++count ".stet"; next }
+  /^```text/ { file = "example" count ".shown"; next }
+  /^```/ { file = "" }
+  file { print > file }
+' "$package/README.md"
 
-stet run example1.stet > wandering.txt
-stet run example2.stet > constant.txt
-stet run example3.stet > late.txt
-stet run example4.stet > bias.txt
-cat wandering.txt constant.txt late.txt bias.txt
-grep -q '^near 7.0, ' wandering.txt
-grep -qx '0.70 ± 0.03' constant.txt
-grep -qx 'near 2.0, surprise 2.1' late.txt
-grep -qx 'near 1.0, bias 1.0' bias.txt
+for example in example*.stet; do
+  stet run "$example" > printed
+  diff "${example%.stet}.shown" printed
+done

@@ -157,6 +157,11 @@ test "a small spread around a large value keeps its variance" {
   expect numbered(3).variance(state => 1e12 + F64(state)).is_near(2.0 / 3.0, 1e-6)
 }
 
+test "a spread in the values' last bits has too high a variance, as the README warns" {
+  expect numbered(2).variance(state => 1e16 + 2.0 * F64(state)) == 2.0
+  expect numbered(3).variance(state => 1.8e15 + F64(min(state, 1))).is_near(0.229, 0.001)
+}
+
 test "with equal weights, a quantile is an exact rank" {
   percent = each(1..=100)
   expect numbered(100).quantile(F64(percent) / 100.0, state => F64(state + 1)) == F64(percent)

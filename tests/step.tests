@@ -23,6 +23,12 @@ test "an effective size that equals the threshold isn't below it" {
   expect weigh(edit filter, List.filled(size, 1.0)).resampled == (alive < tie)
 }
 
+test "rounding can put a tie just below the threshold, as the README warns" {
+  var filter = numbered(6)
+  _ = weigh(edit filter, [0.0, 0.0, 0.1, 0.1, 0.1, 0.3])
+  expect filter.effective_size() == 2.9999999999999996 and filter.needs_resampling()
+}
+
 test "a guess that's ruled out keeps its place, and is never advanced or scored" {
   var filter = Filter<Text>.new(["a", "b"], Options { threshold: 0.0 }), rng = random.new(1)
   _ = filter.step(
