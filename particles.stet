@@ -21,6 +21,11 @@ import ./weights { Weights }
 // - `residual` gives each guess the whole part of its share, and draws the rest independently.
 pub type Scheme = resampling.Scheme
 
+// Why a reading wasn't accepted, or a refresh failed.
+// - `ruled_out`: every guess that was scored was `impossible`.
+// - `bad_score`: a score, a fit or a correction was NaN or +infinity.
+pub type Rejection = weights.Rejection
+
 pub type Fraction = F64 where 0.0 <= it <= 1.0
 
 // How far back paths go. With `whole`, memory grows by about one state for each step. A refresh's

@@ -2,11 +2,6 @@
 
 part of particles
 
-// Why a reading wasn't accepted, or a refresh failed.
-// - `ruled_out`: every guess that was scored was `impossible`.
-// - `bad_score`: a score, a fit or a correction was NaN or +infinity.
-pub type Rejection = weights.Rejection
-
 // The score of a state that couldn't have produced the reading. It's -infinity, or `0.0.ln()`.
 pub const impossible: F64 = weights.impossible
 
