@@ -11,7 +11,8 @@ type Selection {
   new_weights: Weights?,
 }
 
-fn Filter.resample_if_due(self, edit rng: Rng) -> Selection {
+// Without `inline`, a step of a small filter takes about 2% longer.
+inline fn Filter.resample_if_due(self, edit rng: Rng) -> Selection {
   if @needs_resampling() {
     Selection { parents: @resampled_parents(edit rng), new_weights: Weights.equal(@size()) }
   } else {
